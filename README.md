@@ -1,0 +1,3 @@
+# seams
+
+Checks the joins between the slices of a vertical comic.
