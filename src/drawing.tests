@@ -1,0 +1,32 @@
+// Pictures for the other tests.
+import random
+import ./grid { Row }
+import ./rows { level }
+
+pub const width = 96
+
+// Smooth, wavy artwork in which no two rows are the same. Each seed gives an unrelated picture.
+pub fn artwork(seed: Int, height: Size) -> List<Row> {
+  var rng = random.new(seed)
+  var knots = List.filled_by(width / 4 + 1, _ => rng.below(360))
+  speeds = List.filled_by(knots.size, _ => rng.between(2, 6))
+  var rows = List<Row>()
+  for _ in 0..height {
+    for at in 0..knots.size { knots[at] += speeds[at] + rng.below(3) }
+    shades = knots.map(phase => 30 + (phase % 360 - 180).abs())
+    rows.push(List.filled_by(width, x => {
+      u16((shades[x / 4] * (4 - x % 4) + shades[x / 4 + 1] * (x % 4)) / 4 * level)
+    }))
+  }
+
+  rows
+}
+
+pub fn flat(shade: u8, height: Size) -> List<Row> {
+  List.filled(height, List.filled(width, u16(shade) * level))
+}
+
+pub fn static(seed: Int, height: Size) -> List<Row> {
+  var rng = random.new(seed)
+  List.filled_by(height, _ => List.filled_by(width, _ => u16(rng.below(256) * level)))
+}

@@ -1,0 +1,63 @@
+// Decides how one run of rows fits above another of the same width.
+import ./grid { Gray, Row }
+import ./rows { contrast, difference, distance, is_blank, level, ordinary_change }
+
+// How strongly a join says that its two slices belong together.
+pub type Strength = Int where 0 <= it <= 100
+
+pub type Fit =
+  | blank     // Blank space touches the join, so it says nothing.
+  | too_thin  // There are no nearby rows to compare the join with.
+  | continues(Strength)
+  | broken(Break)
+
+// The columns are the first and last that differ by more than is allowed.
+pub data Break { change: Int, ordinary: Int, first_column: Size, last_column: Size }
+
+// A broken join counts for the same as a blank one. If it counted for less, hiding it behind blank
+// space would look like an improvement.
+pub fn Fit.strength(self) -> Strength {
+  match self {
+    :blank | :too_thin | :broken(_) => 0
+    :continues(strength) => strength
+  }
+}
+
+// An average difference this small may be compression noise alone.
+const noise = level
+
+pub fn allowed_change(ordinary: Int) -> Int { 2 * ordinary + noise }
+
+pub fn compare(upper: [Row], lower: [Row]) -> Fit {
+  require upper.size > 0, lower.size > 0
+
+  above = upper[upper.size - 1]
+  below = lower[0]
+  if is_blank(above) or is_blank(below) { return :blank }
+
+  ordinary = ordinary_change(upper, lower) else return :too_thin
+  allowed = allowed_change(ordinary)
+  if difference(above, below) <= allowed { return :continues(strength_of(above, below, allowed)) }
+
+  :broken(measure_break(above, below, ordinary))
+}
+
+// Rows are evidence as far as they're closer than is allowed, and closer than chance would bring
+// them. Without the second test, a noisy edge would fit anything.
+fn strength_of(above: [Gray], below: [Gray], allowed: Int) -> Strength {
+  ceiling = min(allowed, min(contrast(above), contrast(below)))
+  change = difference(above, below)
+  if change >= ceiling { 0 } else { 100 * (ceiling - change) / (ceiling + noise) }
+}
+
+fn measure_break(above: [Gray], below: [Gray], ordinary: Int) -> Break {
+  differs = List.filled_by(above.size, x => distance(above[x], below[x]) > allowed_change(ordinary))
+  (some(first_column), some(last_column)) = (
+    differs.find(true),
+    differs.find_last_where(it => it),
+  ) else {
+    panic("some column differs by at least the average")
+  }
+
+  Break { change: difference(above, below), ordinary, first_column, last_column }
+}

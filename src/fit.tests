@@ -1,0 +1,36 @@
+import ./drawing { artwork, flat, static }
+
+type Cut = Int where 1 <= it <= 29
+
+test "artwork continues wherever it's cut" (seed: u16, cut: Cut) {
+  art = artwork(seed, 30)
+  expect compare(art[..cut], art[cut..]) is :continues(strength) and strength >= 40
+}
+
+test "a missing strip breaks the join" (seed: u16) {
+  art = artwork(seed, 30)
+  expect compare(art[..10], art[each(13, 20)..]) is :broken(_)
+}
+
+test "a break says how large it is and which columns it's in" {
+  upper = List.filled(3, artwork(1, 1)[0])
+  var lower = copy upper
+  for edit row in lower {
+    for x in 24..48 { row[x] += 40 * level }
+  }
+
+  expect compare(upper, lower)
+    == :broken(Break { change: 10 * level, ordinary: 0, first_column: 24, last_column: 47 })
+}
+
+test "blank space on either side says nothing" (shade: u8, other: u8) {
+  expect compare(flat(shade, 6), artwork(1, 6)) == :blank
+  expect compare(artwork(1, 6), flat(shade, 6)) == :blank
+  expect compare(flat(shade, 6), flat(other, 6)) == :blank
+}
+
+test "a noisy edge isn't evidence for whatever comes next" (seed: u16) {
+  expect compare(static(seed, 9), each(artwork(1, 9), static(-1, 9))).strength() == 0
+}
+
+test "two single rows can't be judged" { expect compare(artwork(1, 1), artwork(2, 1)) == :too_thin }

@@ -1,0 +1,66 @@
+// Measures of single rows, and of the change from one row to the next.
+import ./grid { Gray, Row }
+
+// One step on the usual scale of 0 to 255.
+pub const level = 257
+
+// Grays this close count as one shade, since compression leaves a little noise in blank space.
+pub const shade_tolerance = 8 * level
+
+// Leaves out a sliver at each side, so that a thin frame doesn't turn blank space into artwork.
+fn without_sides(row: [Gray]) -> [Gray] { row[row.size / 200..row.size - row.size / 200] }
+
+// A blank row is all one shade, which needn't be white.
+pub fn is_blank(row: [Gray]) -> Bool {
+  inner = without_sides(row)
+  (some(darkest), some(lightest)) = (inner.min(), inner.max()) else return true
+  Int(lightest) - Int(darkest) <= shade_tolerance
+}
+
+pub fn distance(a: Gray, b: Gray) -> Gray { max(a, b) - min(a, b) }
+
+// The average distance between pixels in the same column.
+pub simd fn difference(a: [Gray], b: [Gray]) -> Int {
+  require a.size == b.size, a.size > 0
+
+  var total = 0
+  for x in 0..a.size { total += distance(a[x], b[x]) }
+  total / a.size
+}
+
+pub simd fn brightness(row: [Gray]) -> Gray {
+  require row.size > 0
+
+  var total = 0
+  for gray in row { total += gray }
+  u16(total / row.size)
+}
+
+// The average distance of a row's pixels from its brightness. A row of unrelated artwork would
+// differ from it by about this much, or more.
+pub simd fn contrast(row: [Gray]) -> Int {
+  middle = brightness(row)
+  var total = 0
+  for gray in row { total += distance(gray, middle) }
+  total / row.size
+}
+
+// How many rows on each side of a join count as nearby.
+const nearby_rows = 9
+
+// The differences between neighboring rows near a join, leaving out the join itself.
+pub fn nearby_changes(upper: [Row], lower: [Row]) -> List<Int> {
+  var changes = List<Int>()
+  for side in [upper.last_items(nearby_rows), lower.first_items(nearby_rows)] {
+    for y in 1..side.size { changes.push(difference(side[y - 1], side[y])) }
+  }
+
+  changes
+}
+
+// The largest change that's ordinary near a join. The top sixth are left out, so that the two edges
+// of a ruled line don't excuse a bad join. It's none if each side has only one row.
+pub fn ordinary_change(upper: [Row], lower: [Row]) -> Int? {
+  changes = nearby_changes(upper, lower).sorted()
+  changes.get(changes.size - 1 - changes.size / 6)
+}
