@@ -1,4 +1,4 @@
-// Decides how one run of rows fits above another of the same width.
+// Decides how one run of rows fits above another.
 import ./grid { Gray, Row }
 import ./rows { contrast, difference, distance, is_blank, level, ordinary_change }
 
@@ -8,6 +8,7 @@ pub type Strength = Int where 0 <= it <= 100
 pub type Fit =
   | blank     // Blank space touches the join, so it says nothing.
   | too_thin  // There are no nearby rows to compare the join with.
+  | unequal_widths(upper: Size, lower: Size)
   | continues(Strength)
   | broken(Break)
 
@@ -18,7 +19,7 @@ pub data Break { change: Int, ordinary: Int, first_column: Size, last_column: Si
 // space would look like an improvement.
 pub fn Fit.strength(self) -> Strength {
   match self {
-    :blank | :too_thin | :broken(_) => 0
+    :blank | :too_thin | :unequal_widths(_, _) | :broken(_) => 0
     :continues(strength) => strength
   }
 }
@@ -33,6 +34,7 @@ pub fn compare(upper: [Row], lower: [Row]) -> Fit {
 
   above = upper[upper.size - 1]
   below = lower[0]
+  if above.size != below.size { return :unequal_widths(above.size, below.size) }
   if is_blank(above) or is_blank(below) { return :blank }
 
   ordinary = ordinary_change(upper, lower) else return :too_thin

@@ -5,7 +5,8 @@ import cli
 import io
 import system
 import ./decode { decode }
-import ./grid { Grid }
+import ./episode { Slice }
+import ./report
 
 // Checks the joins between the slices of a vertical comic.
 data Options {
@@ -19,18 +20,20 @@ Options is cli.Cli { slices as "SLICE" }
 // Why the episode couldn't be checked.
 type Trouble { message: Text }
 
-fn read_grid(path: Path, name: Str) -> Grid {
+fn read_slice(path: Path, name: Str) -> Slice {
   file = io.read(path) catch e { fail Trouble { message: "{e.unquoted()}" } }
-  decode(file) catch problem { fail Trouble { message: "{name}: {problem.message()}" } }
+  grid = decode(file) catch problem { fail Trouble { message: "{name}: {problem.message()}" } }
+  Slice { name, grid }
 }
 
 fn run(options: Options) -> u8 {
-  for file in options.slices {
-    grid = read_grid(file.path(), file.text())
-    Console.print("{file.text()}: {grid.width()} x {grid.height()}")
+  slices = options.slices.map(file => read_slice(file.path(), file.text()))
+  findings = episode.inspect(slices)
+  io.write_stdout(report.write(slices, findings)) catch e {
+    fail Trouble { message: "the report is incomplete: {e}" }
   }
 
-  0
+  if findings.is_clean() { 0 } else { 1 }
 }
 
 fn main() -> u8 {

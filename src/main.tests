@@ -1,5 +1,8 @@
 // These tests run the real main on a simulated machine.
 import server/scenarios { CommandResult, run_command, write_file }
+import ./drawing { artwork, flat }
+import ./grid { Row }
+import ./rows { level }
 
 fn with_tool(scene: fn()) { scenarios.run(main, autostart: false, scene) }
 
@@ -14,4 +17,42 @@ test "a slice that can't be read is refused" with scenarios {
     expect run_command("absent") == refusal("absent: no such file or folder")
     expect run_command("").exit_code == 2
   })
+}
+
+fn write_slice(name: Str, rows: [Row]) {
+  write_file(name, rows.map(row => row.map(gray => "{gray / level}").join(" ")).join("\n"))
+}
+
+// Checks the slices, as files named a, b, c and so on.
+fn expect_report(slices: [List<Row>], exit_code: u8, expected: Str) {
+  with_tool(() => {
+    names = List.filled_by(slices.size, at => "{Char('a' + u8(at))}")
+    for at, name in names { write_slice(name, slices[at]) }
+    expect run_command(names.join(" ")) == CommandResult { exit_code, stdout: "{expected}\n" }
+  })
+}
+
+test "a sound episode passes, and its blank joins are named" with scenarios {
+  art = artwork(1, 30)
+  expect_report([art[..10], art[10..] + flat(255, 6), flat(255, 6), artwork(2, 8)], 0, """
+    4 slices, 50 px tall. No suspect joins.
+    Not judged, at blank space: joins 2, 3.
+    """)
+}
+
+test "one slice has no joins" with scenarios {
+  expect_report([artwork(1, 1)], 0, "1 slice, 1 px tall. No suspect joins.")
+}
+
+test "a missing strip and a change of width are reported" with scenarios {
+  art = artwork(1, 40)
+  expect_report([art[..7], art[7..12], art[30..], [[0, 0]]], 1, """
+    4 slices, 23 px tall. 2 suspect joins.
+
+    Join 2 at y=12, between b and c
+      break: the artwork doesn't continue at x=0-95 (gray changes by 60.2, against 4.0 nearby)
+
+    Join 3 at y=22, between c and d
+      width: 96 px above, but 2 px below
+    """)
 }

@@ -18,10 +18,14 @@ expect_text() {
   grep -qF -- "$2" "$1" || { echo "expected '$2' in $1, but got: $(cat "$1")"; exit 1; }
 }
 
-printf '1 2\n' > in
-printf 'in: 2 x 1\n' > expected
-expect_exit 0 "$PROGRAM" in
-diff expected out
+printf '0 100 200\n2 102 202\n' > top
+printf '4 104 204\n6 106 206\n' > bottom
+printf '200 100 0\n202 102 2\n' > other
+expect_exit 0 "$PROGRAM" top bottom
+expect_text out 'No suspect joins.'
+
+expect_exit 1 "$PROGRAM" top other
+expect_text out 'Join 1 at y=2, between top and other'
 
 expect_exit 2 "$PROGRAM" missing
 expect_text err 'no such file or folder'

@@ -1,0 +1,71 @@
+// Puts the findings into words for the editor.
+import printf
+import ./episode { Findings, Join, Slice }
+import ./fit { Fit }
+import ./rows { level }
+
+pub fn write(slices: [Slice], findings: Findings) -> Text {
+  names = slices.map(slice => printf.replace_control_chars(slice.name))
+  var paragraphs: List<List<Text>> = [summary(names, findings)]
+  for at, join in findings.joins {
+    if join.is_suspect() { paragraphs.push(suspect_join(names, findings, at)) }
+  }
+
+  paragraphs.map(lines => lines.join("\n") + "\n").join("\n")
+}
+
+fn summary(names: [Text], findings: Findings) -> List<Text> {
+  slices = names.size.with_noun("slice", "slices")
+  suspects = findings.joins.count(join => join.is_suspect())
+  verdict = if suspects == 0 {
+    "No suspect joins"
+  } else {
+    suspects.with_noun("suspect join", "suspect joins")
+  }
+
+  var lines: List<Text> = ["{slices}, {findings.height} px tall. {verdict}."]
+  if joins_with(findings.joins, :blank) is some(joins) {
+    lines.push("Not judged, at blank space: {joins}.")
+  }
+
+  if joins_with(findings.joins, :too_thin) is some(joins) {
+    lines.push("Not judged, with too few rows nearby: {joins}.")
+  }
+
+  lines
+}
+
+fn joins_with(joins: [Join], wanted: Fit) -> Text? {
+  var numbers = List<Text>()
+  for at, join in joins {
+    if join.fit == wanted { numbers.push("{at + 1}") }
+  }
+
+  if numbers.is_empty() { return none }
+  "{if numbers.size == 1 { "join" } else { "joins" }} {numbers.join(", ")}"
+}
+
+fn suspect_join(names: [Text], findings: Findings, at: Size) -> List<Text> {
+  join = findings.joins[at]
+  upper = names[at]
+  lower = names[at + 1]
+  var lines: List<Text> = ["Join {at + 1} at y={join.y}, between {upper} and {lower}"]
+  match join.fit {
+    :blank | :too_thin | :continues(_) => {}
+    :unequal_widths(above, below) => lines.push("  width: {above} px above, but {below} px below")
+    :broken(found) => {
+      columns = span("x", found.first_column, found.last_column)
+      sizes = "gray changes by {levels(found.change)}, against {levels(found.ordinary)} nearby"
+      lines.push("  break: the artwork doesn't continue at {columns} ({sizes})")
+    }
+  }
+
+  lines
+}
+
+// Both ends are included.
+fn span(axis: Str, first: Int, last: Int) -> Text {
+  if first == last { "{axis}={first}" } else { "{axis}={first}-{last}" }
+}
+
+fn levels(change: Int) -> Text { (F64(change) / F64(level)).to_fixed(1) }
