@@ -12,7 +12,7 @@ pub data Findings { height: Int, joins: List<Join> }
 pub fn Join.is_suspect(self) -> Bool {
   match @fit {
     :blank | :too_thin | :continues(_) => false
-    :unequal_widths(_, _) | :broken(_) => true
+    :unequal_widths(_, _) | :overlap(_) | :broken(_) => true
   }
 }
 

@@ -1,5 +1,7 @@
 // Decides how one run of rows fits above another.
 import ./grid { Gray, Row }
+import ./overlap { is_exact_overlap }
+import ./repeats { repeated_artwork }
 import ./rows { contrast, difference, distance, is_blank, level, ordinary_change }
 
 // How strongly a join says that its two slices belong together.
@@ -10,6 +12,7 @@ pub type Fit =
   | too_thin  // There are no nearby rows to compare the join with.
   | unequal_widths(upper: Size, lower: Size)
   | continues(Strength)
+  | overlap(rows: Size)
   | broken(Break)
 
 // The columns are the first and last that differ by more than is allowed.
@@ -21,6 +24,7 @@ pub fn Fit.strength(self) -> Strength {
   match self {
     :blank | :too_thin | :unequal_widths(_, _) | :broken(_) => 0
     :continues(strength) => strength
+    :overlap(_) => 100
   }
 }
 
@@ -31,10 +35,12 @@ pub fn allowed_change(ordinary: Int) -> Int { 2 * ordinary + noise }
 
 pub fn compare(upper: [Row], lower: [Row]) -> Fit {
   require upper.size > 0, lower.size > 0
+  claim if result is :overlap(count) { is_exact_overlap(upper, lower, count) }
 
   above = upper[upper.size - 1]
   below = lower[0]
   if above.size != below.size { return :unequal_widths(above.size, below.size) }
+  if repeated_artwork(upper, lower) is some(count) { return :overlap(count) }
   if is_blank(above) or is_blank(below) { return :blank }
 
   ordinary = ordinary_change(upper, lower) else return :too_thin

@@ -56,3 +56,16 @@ test "a missing strip and a change of width are reported" with scenarios {
       width: 96 px above, but 2 px below
     """)
 }
+
+test "an overlap is reported with its exact size" with scenarios {
+  art = artwork(1, 40)
+  expect_report([art[..15], art[8..25], art[24..]], 1, """
+    3 slices, 48 px tall. 2 suspect joins.
+
+    Join 1 at y=15, between a and b
+      overlap: 7 identical rows, at y=8-14 and again at y=15-21
+
+    Join 2 at y=32, between b and c
+      overlap: 1 identical row, at y=31 and again at y=32
+    """)
+}

@@ -11,9 +11,10 @@ spec fn repeats_at(upper: [Row], end: Int, lower: [Row], count: Int) -> Bool {
     and every i in 0..count { lower[i] == upper[end - count + i] }
 }
 
-// The last `count` rows of `upper` are the first rows of `lower`, pixel for pixel.
-pub spec fn repeats(upper: [Row], lower: [Row], count: Int) -> Bool {
-  repeats_at(upper, upper.size, lower, count)
+// The last `count` rows of `upper` are the first rows of `lower`, pixel for pixel, and that's so of
+// no larger count.
+pub spec fn is_exact_overlap(upper: [Row], lower: [Row], count: Int) -> Bool {
+  is_longest_at(upper, upper.size, lower, count, upper.size)
 }
 
 spec fn is_longest_at(upper: [Row], end: Int, lower: [Row], count: Int, limit: Int) -> Bool {
@@ -28,9 +29,7 @@ spec fn are_fallbacks(rows: [Row], fallbacks: [Size]) -> Bool {
 }
 
 pub fn identical_rows(upper: [Row], lower: [Row]) -> Size {
-  // That many rows are repeated, and no more.
-  claim repeats(upper, lower, result)
-  claim every more in result + 1..=upper.size { not repeats(upper, lower, more) }
+  claim is_exact_overlap(upper, lower, result)
 
   limit = min(upper.size, lower.size)
   fallbacks = fallbacks_for(lower)

@@ -53,6 +53,12 @@ fn suspect_join(names: [Text], findings: Findings, at: Size) -> List<Text> {
   match join.fit {
     :blank | :too_thin | :continues(_) => {}
     :unequal_widths(above, below) => lines.push("  width: {above} px above, but {below} px below")
+    :overlap(count) => {
+      first = span("y", join.y - count, join.y - 1)
+      second = span("y", join.y, join.y + count - 1)
+      rows = count.with_noun("identical row", "identical rows")
+      lines.push("  overlap: {rows}, at {first} and again at {second}")
+    }
     :broken(found) => {
       columns = span("x", found.first_column, found.last_column)
       sizes = "gray changes by {levels(found.change)}, against {levels(found.ordinary)} nearby"

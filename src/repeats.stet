@@ -1,0 +1,31 @@
+// Tells artwork that was uploaded twice from rows that repeat by nature.
+import ./grid { Row }
+import ./overlap { identical_rows }
+import ./rows { is_blank, nearby_changes }
+
+// The number of identical rows across a join, unless a correct cut would explain them.
+pub fn repeated_artwork(upper: [Row], lower: [Row]) -> Size? {
+  count = identical_rows(upper, lower)
+  if not is_distinctive(lower[..count]) or pattern_goes_on(upper, lower, count) { return none }
+
+  // Enlarged pixel art doubles rows everywhere.
+  if count == 1 and nearby_changes(upper, lower).has(0) { return none }
+
+  count
+}
+
+// Rows are distinctive if they aren't all blank, and aren't a shorter run of rows over and over.
+pub fn is_distinctive(rows: [Row]) -> Bool {
+  if rows.all(row => is_blank(row)) { return false }
+  period = rows.size - identical_rows(rows[1..], rows)
+  period == rows.size or rows.size % period != 0
+}
+
+// Whether the repeated rows come round a third time, counting both above and below, as the rows of
+// a screentone do.
+fn pattern_goes_on(upper: [Row], lower: [Row], period: Size) -> Bool {
+  var top = upper.size - period, bottom = period
+  while top > 0 and upper[top - 1] == upper[top - 1 + period] { top -= 1 }
+  while bottom < lower.size and lower[bottom] == lower[bottom - period] { bottom += 1 }
+  upper.size - top + bottom >= 3 * period
+}
