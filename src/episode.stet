@@ -1,13 +1,17 @@
 // Inspects a whole episode.
 import ./fit { Fit, compare }
 import ./grid { Grid }
+import ./repeats { is_distinctive }
 
 pub data Slice { name: Text, grid: Grid }
 
 // Join i is between slices i and i + 1. y is the first row below it, in the whole picture.
 pub data Join { y: Int, fit: Fit }
 
-pub data Findings { height: Int, joins: List<Join> }
+// Two slices with the same pixels, by their positions in the upload.
+pub data Duplicate { first: Size, again: Size }
+
+pub data Findings { height: Int, joins: List<Join>, duplicates: List<Duplicate> }
 
 pub fn Join.is_suspect(self) -> Bool {
   match @fit {
@@ -16,10 +20,21 @@ pub fn Join.is_suspect(self) -> Bool {
   }
 }
 
-pub fn Findings.is_clean(self) -> Bool { not @joins.any(join => join.is_suspect()) }
+pub fn Findings.is_clean(self) -> Bool {
+  @duplicates.is_empty() and not @joins.any(join => join.is_suspect())
+}
+
+// Where a slice begins in the whole picture.
+pub fn Findings.top_of(self, slice: Size) -> Int {
+  if slice == 0 { 0 } else { @joins[slice - 1].y }
+}
 
 pub fn inspect(slices: [Slice]) -> Findings {
-  Findings { height: slices.sum(slice => slice.grid.height()), joins: inspect_joins(slices) }
+  Findings {
+    height: slices.sum(slice => slice.grid.height()),
+    joins: inspect_joins(slices),
+    duplicates: find_duplicates(slices),
+  }
 }
 
 fn inspect_joins(slices: [Slice]) -> List<Join> {
@@ -36,4 +51,14 @@ fn inspect_joins(slices: [Slice]) -> List<Join> {
   }
 
   joins
+}
+
+fn find_duplicates(slices: [Slice]) -> List<Duplicate> {
+  var duplicates = List<Duplicate>()
+  for again, slice in slices {
+    first = slices[..again].find_where(earlier => earlier.grid == slice.grid) else continue
+    if is_distinctive(slice.grid.rows) { duplicates.push(Duplicate { first, again }) }
+  }
+
+  duplicates
 }

@@ -69,3 +69,14 @@ test "an overlap is reported with its exact size" with scenarios {
       overlap: 1 identical row, at y=31 and again at y=32
     """)
 }
+
+test "a slice that's uploaded twice is found at any distance, unless it's blank" with scenarios {
+  panel = flat(255, 5) + artwork(1, 10) + flat(255, 5)
+  expect_report([panel, flat(255, 8), panel, flat(255, 8)], 1, """
+    4 slices, 56 px tall. No suspect joins.
+    Not judged, at blank space: joins 1, 2, 3.
+
+    Repeated slices
+      c at y=28 is identical to a at y=0
+    """)
+}

@@ -11,6 +11,8 @@ pub fn write(slices: [Slice], findings: Findings) -> Text {
     if join.is_suspect() { paragraphs.push(suspect_join(names, findings, at)) }
   }
 
+  if not findings.duplicates.is_empty() { paragraphs.push(repeated_slices(names, findings)) }
+
   paragraphs.map(lines => lines.join("\n") + "\n").join("\n")
 }
 
@@ -64,6 +66,16 @@ fn suspect_join(names: [Text], findings: Findings, at: Size) -> List<Text> {
       sizes = "gray changes by {levels(found.change)}, against {levels(found.ordinary)} nearby"
       lines.push("  break: the artwork doesn't continue at {columns} ({sizes})")
     }
+  }
+
+  lines
+}
+
+fn repeated_slices(names: [Text], findings: Findings) -> List<Text> {
+  var lines: List<Text> = ["Repeated slices"]
+  for pair in findings.duplicates {
+    again = "{names[pair.again]} at y={findings.top_of(pair.again)}"
+    lines.push("  {again} is identical to {names[pair.first]} at y={findings.top_of(pair.first)}")
   }
 
   lines
