@@ -1,6 +1,6 @@
 // Pictures for the other tests.
 import random
-import ./grid { Row }
+import ./grid { Row, white }
 import ./rows { level }
 
 pub const width = 96
@@ -29,4 +29,9 @@ pub fn flat(shade: u8, height: Size) -> List<Row> {
 pub fn static(seed: Int, height: Size) -> List<Row> {
   var rng = random.new(seed)
   List.filled_by(height, _ => List.filled_by(width, _ => u16(rng.below(256) * level)))
+}
+
+// Slides rows to the right, and fills the gap with white.
+pub fn slid(rows: [Row], offset: Int) -> List<Row> {
+  rows.map(row => List.filled_by(width, x => row.get(x - offset) else white))
 }

@@ -16,7 +16,7 @@ pub data Findings { height: Int, joins: List<Join>, duplicates: List<Duplicate> 
 pub fn Join.is_suspect(self) -> Bool {
   match @fit {
     :blank | :too_thin | :continues(_) => false
-    :unequal_widths(_, _) | :overlap(_) | :broken(_) => true
+    :unequal_widths(_, _) | :shifted(_, _) | :overlap(_) | :broken(_) => true
   }
 }
 

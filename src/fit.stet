@@ -3,6 +3,7 @@ import ./grid { Gray, Row }
 import ./overlap { is_exact_overlap }
 import ./repeats { repeated_artwork }
 import ./rows { contrast, difference, distance, is_blank, level, ordinary_change }
+import ./shift { aligned, best_offset }
 
 // How strongly a join says that its two slices belong together.
 pub type Strength = Int where 0 <= it <= 100
@@ -12,6 +13,7 @@ pub type Fit =
   | too_thin  // There are no nearby rows to compare the join with.
   | unequal_widths(upper: Size, lower: Size)
   | continues(Strength)
+  | shifted(right_by: Int, strength: Strength)
   | overlap(rows: Size)
   | broken(Break)
 
@@ -24,6 +26,8 @@ pub fn Fit.strength(self) -> Strength {
   match self {
     :blank | :too_thin | :unequal_widths(_, _) | :broken(_) => 0
     :continues(strength) => strength
+    // One of many offsets is likelier to fit by chance.
+    :shifted(_, strength) => strength / 2
     :overlap(_) => 100
   }
 }
@@ -46,6 +50,12 @@ pub fn compare(upper: [Row], lower: [Row]) -> Fit {
   ordinary = ordinary_change(upper, lower) else return :too_thin
   allowed = allowed_change(ordinary)
   if difference(above, below) <= allowed { return :continues(strength_of(above, below, allowed)) }
+
+  if best_offset(above, below) is some(offset) {
+    (top, bottom) = aligned(above, below, offset)
+    strength = strength_of(top, bottom, allowed)
+    if strength > 0 { return :shifted(offset, strength) }
+  }
 
   :broken(measure_break(above, below, ordinary))
 }

@@ -1,4 +1,4 @@
-import ./drawing { artwork, flat, static }
+import ./drawing { artwork, flat, slid, static }
 
 type Cut = Int where 1 <= it <= 29
 
@@ -34,3 +34,15 @@ test "a noisy edge isn't evidence for whatever comes next" (seed: u16) {
 }
 
 test "two single rows can't be judged" { expect compare(artwork(1, 1), artwork(2, 1)) == :too_thin }
+
+test "a sideways shift is measured to the pixel" (seed: u16) {
+  art = artwork(seed, 20)
+  offset = each(-24, -2, 2, 7, 24)
+  expect compare(art[..10], slid(art[10..], offset)) is :shifted(found, _) and found == offset
+}
+
+test "slanted artwork isn't a shift" {
+  first = artwork(1, 1)
+  slanted = List.filled_by(20, y => slid(first, 2 * y)[0])
+  expect compare(slanted[..10], slanted[10..]) is :continues(_)
+}

@@ -1,6 +1,6 @@
 // These tests run the real main on a simulated machine.
 import server/scenarios { CommandResult, run_command, write_file }
-import ./drawing { artwork, flat }
+import ./drawing { artwork, flat, slid }
 import ./grid { Row }
 import ./rows { level }
 
@@ -78,5 +78,18 @@ test "a slice that's uploaded twice is found at any distance, unless it's blank"
 
     Repeated slices
       c at y=28 is identical to a at y=0
+    """)
+}
+
+test "a slice that has slid sideways is reported at both its joins" with scenarios {
+  art = artwork(1, 30)
+  expect_report([art[..10], slid(art[10..20], 3), art[20..]], 1, """
+    3 slices, 30 px tall. 2 suspect joins.
+
+    Join 1 at y=10, between a and b
+      shift: the artwork below sits 3 px to the right
+
+    Join 2 at y=20, between b and c
+      shift: the artwork below sits 3 px to the left
     """)
 }

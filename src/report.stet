@@ -55,6 +55,10 @@ fn suspect_join(names: [Text], findings: Findings, at: Size) -> List<Text> {
   match join.fit {
     :blank | :too_thin | :continues(_) => {}
     :unequal_widths(above, below) => lines.push("  width: {above} px above, but {below} px below")
+    :shifted(offset, _) => {
+      direction = if offset > 0 { "right" } else { "left" }
+      lines.push("  shift: the artwork below sits {offset.abs()} px to the {direction}")
+    }
     :overlap(count) => {
       first = span("y", join.y - count, join.y - 1)
       second = span("y", join.y, join.y + count - 1)
