@@ -1,12 +1,12 @@
 // Inspects a whole episode.
-import ./fit { Fit, compare }
 import ./grid { Grid }
 import ./repeats { is_distinctive }
+import ./seam { Seam, examine }
 
 pub data Slice { name: Text, grid: Grid }
 
 // Join i is between slices i and i + 1. y is the first row below it, in the whole picture.
-pub data Join { y: Int, fit: Fit }
+pub data Join { y: Int, seam: Seam }
 
 // Two slices with the same pixels, by their positions in the upload.
 pub data Duplicate { first: Size, again: Size }
@@ -14,8 +14,8 @@ pub data Duplicate { first: Size, again: Size }
 pub data Findings { height: Int, joins: List<Join>, duplicates: List<Duplicate> }
 
 pub fn Join.is_suspect(self) -> Bool {
-  match @fit {
-    :blank | :too_thin | :continues(_) => false
+  match @seam.fit {
+    :blank | :too_thin | :continues(_) => @seam.hairline.rows() > 0
     :unequal_widths(_, _) | :shifted(_, _) | :overlap(_) | :broken(_) => true
   }
 }
@@ -47,7 +47,7 @@ fn inspect_joins(slices: [Slice]) -> List<Join> {
   var joins = List<Join>(), y = 0
   for at in 0..slices.size - 1 {
     y += slices[at].grid.height()
-    joins.push(Join { y, fit: compare(slices[at].grid.rows, slices[at + 1].grid.rows) })
+    joins.push(Join { y, seam: examine(slices[at].grid.rows, slices[at + 1].grid.rows) })
   }
 
   joins

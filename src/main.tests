@@ -93,3 +93,15 @@ test "a slice that has slid sideways is reported at both its joins" with scenari
       shift: the artwork below sits 3 px to the left
     """)
 }
+
+test "a hairline is reported, and the overlap behind it" with scenarios {
+  art = artwork(1, 20)
+  expect_report([art[..10] + flat(0, 1), flat(0, 2) + art[7..]], 1, """
+    2 slices, 26 px tall. 1 suspect join.
+
+    Join 1 at y=11, between a and b
+      hairline: 1 px at the bottom of a, at y=10
+      hairline: 2 px at the top of b, at y=11-12
+      overlap: 3 identical rows, at y=7-9 and again at y=13-15
+    """)
+}

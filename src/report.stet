@@ -40,7 +40,7 @@ fn summary(names: [Text], findings: Findings) -> List<Text> {
 fn joins_with(joins: [Join], wanted: Fit) -> Text? {
   var numbers = List<Text>()
   for at, join in joins {
-    if join.fit == wanted { numbers.push("{at + 1}") }
+    if join.seam.fit == wanted { numbers.push("{at + 1}") }
   }
 
   if numbers.is_empty() { return none }
@@ -52,7 +52,24 @@ fn suspect_join(names: [Text], findings: Findings, at: Size) -> List<Text> {
   upper = names[at]
   lower = names[at + 1]
   var lines: List<Text> = ["Join {at + 1} at y={join.y}, between {upper} and {lower}"]
-  match join.fit {
+
+  // The hairline takes up the rows from `top` to just before `bottom`.
+  hairline = join.seam.hairline
+  top = join.y - hairline.above
+  bottom = join.y + hairline.below
+  if hairline.above > 0 {
+    lines.push(
+      "  hairline: {hairline.above} px at the bottom of {upper}, at {span("y", top, join.y - 1)}"
+    )
+  }
+
+  if hairline.below > 0 {
+    lines.push(
+      "  hairline: {hairline.below} px at the top of {lower}, at {span("y", join.y, bottom - 1)}"
+    )
+  }
+
+  match join.seam.fit {
     :blank | :too_thin | :continues(_) => {}
     :unequal_widths(above, below) => lines.push("  width: {above} px above, but {below} px below")
     :shifted(offset, _) => {
@@ -60,8 +77,8 @@ fn suspect_join(names: [Text], findings: Findings, at: Size) -> List<Text> {
       lines.push("  shift: the artwork below sits {offset.abs()} px to the {direction}")
     }
     :overlap(count) => {
-      first = span("y", join.y - count, join.y - 1)
-      second = span("y", join.y, join.y + count - 1)
+      first = span("y", top - count, top - 1)
+      second = span("y", bottom, bottom + count - 1)
       rows = count.with_noun("identical row", "identical rows")
       lines.push("  overlap: {rows}, at {first} and again at {second}")
     }

@@ -1,0 +1,97 @@
+// Examines a join, and looks past a hairline border if there is one.
+import ./fit { Fit, allowed_change, compare }
+import ./grid { Gray, Row }
+import ./overlap { is_exact_overlap }
+import ./rows { brightness, distance, is_blank, ordinary_change, shade_tolerance }
+
+// A band that's any thicker is blank space, or part of the drawing.
+const max_hairline_rows = 4
+
+// How many of a line's rows are on each side of the join. Both are 0 if there's no line.
+pub data Hairline { above: Size = 0, below: Size = 0 }
+
+pub fn Hairline.rows(self) -> Int { @above + @below }
+
+// The fit is that of the slices without their hairline.
+pub data Seam { hairline: Hairline, fit: Fit }
+
+pub fn examine(upper: [Row], lower: [Row]) -> Seam {
+  require upper.size > 0, lower.size > 0
+  claim if result.fit is :overlap(count) {
+    is_exact_overlap(
+      upper[..upper.size - result.hairline.above],
+      lower[result.hairline.below..],
+      count,
+    )
+  }
+
+  as_given = Seam { hairline: Hairline {}, fit: compare(upper, lower) }
+  if as_given.fit is :overlap(_) | :unequal_widths(_, _) { return as_given }
+
+  for thickness in 1..=max_hairline_rows {
+    for above in 0..=thickness {
+      hairline = Hairline { above, below: thickness - above }
+      if fit_across(upper, lower, hairline) is some(fit) { return Seam { hairline, fit } }
+    }
+  }
+
+  as_given
+}
+
+// The fit across a hairline, or none if those rows aren't one. They are only if the same picture
+// goes on behind them. A line between two different things is a panel's border or a thin gutter.
+fn fit_across(upper: [Row], lower: [Row], hairline: Hairline) -> Fit? {
+  if hairline.above >= upper.size or hairline.below >= lower.size { return none }
+  top = upper[..upper.size - hairline.above]
+  bottom = lower[hairline.below..]
+  line = Line {
+    above: top[top.size - 1],
+    parts: [upper[top.size..], lower[..hairline.below]],
+    below: bottom[0],
+  }
+
+  if not line.all(row => line.wipes_out(row) or line.tint(row) > shade_tolerance) { return none }
+
+  fit = compare(top, bottom)
+  is_hairline = match fit {
+    :too_thin | :unequal_widths(_, _) | :broken(_) => false
+    :blank => line.crosses_blank_space()
+    :continues(_) | :shifted(_, _) | :overlap(_) => {
+      allowed = allowed_change(try ordinary_change(top, bottom))
+      line.all(row => line.tint(row) > allowed or (fit.strength() > 0 and line.wipes_out(row)))
+    }
+  }
+
+  if is_hairline { fit } else { none }
+}
+
+// The rows that may be a hairline, from each slice, and the rows that touch them.
+type Line { above: [Gray], parts: [[Row]; 2], below: [Gray] }
+
+fn Line.all(self, holds: fn([Gray]) -> Bool) -> Bool {
+  @parts.all(part => part.all(row => holds(row)))
+}
+
+// How much lighter a row is than both sides, or darker than both.
+fn Line.tint(self, row: [Gray]) -> Int {
+  above = Int(brightness(@above))
+  below = Int(brightness(@below))
+  own = Int(brightness(row))
+  max(own - max(above, below), min(above, below) - own)
+}
+
+// A white line over sparse ink hardly changes the brightness, but it cuts every stroke.
+fn Line.wipes_out(self, row: [Gray]) -> Bool {
+  is_blank(row) and differs_visibly(row, @above) and differs_visibly(row, @below)
+}
+
+fn Line.crosses_blank_space(self) -> Bool {
+  is_blank(@above)
+    and is_blank(@below)
+    and distance(brightness(@above), brightness(@below)) <= shade_tolerance
+    and @all(row => is_blank(row) and @tint(row) > shade_tolerance)
+}
+
+fn differs_visibly(a: [Gray], b: [Gray]) -> Bool {
+  any x in 0..a.size { distance(a[x], b[x]) > shade_tolerance }
+}

@@ -1,0 +1,49 @@
+import ./drawing { artwork, flat, slid }
+import ./grid { white }
+
+test "a hairline is measured on each side of the join" (seed: u16, shade: u8) {
+  art = artwork(seed, 20)
+  (above, below) = each((1, 0), (0, 1), (1, 1), (2, 2), (0, 4))
+  seam = examine(art[..10] + flat(shade, above), flat(shade, below) + art[10..])
+  expect seam.hairline == Hairline { above, below } and seam.fit is :continues(_)
+}
+
+test "a half-transparent edge row is a hairline" {
+  var art = artwork(1, 20)
+  for edit gray in art[9] { gray = gray / 2 + white / 2 }
+  expect examine(art[..10], art[10..]).hairline == Hairline { above: 1 }
+}
+
+test "a line across blank space is a hairline" {
+  expect examine(flat(255, 9), flat(200, 1) + flat(255, 9))
+    == Seam { hairline: Hairline { below: 1 }, fit: :blank }
+}
+
+test "a shift or an overlap is found behind a hairline" {
+  art = artwork(1, 20)
+  expect examine(art[..10] + flat(0, 1), slid(art[10..], 5)).fit is :shifted(5, _)
+  expect examine(art[..10] + flat(0, 1), art[6..]).fit == :overlap(4)
+}
+
+test "a gutter, however thin, or a panel's own border is no hairline" {
+  art = artwork(1, 20)
+  blank = Seam { hairline: Hairline {}, fit: :blank }
+  expect examine(art + flat(255, 1), flat(255, 1) + artwork(2, 9)) == blank
+  expect examine(art[..10] + flat(255, 5), art[10..]) == blank
+  expect examine(art + flat(0, 1), flat(255, 9)) == blank
+}
+
+test "fine stripes are no hairline" {
+  var art = artwork(1, 20)
+  for y in 0..20 by 2 {
+    for edit gray in art[y] { gray /= 2 }
+  }
+
+  expect examine(art[..10], art[10..]).hairline.rows() == 0
+}
+
+test "slices of any small shape can be examined" (pixels: [u16; 36], size: u8, cut: u8) {
+  rows: List<Row> = pixels.chunks(1 + Int(size) % 4).map(row => copy row)
+  at = 1 + Int(cut) % (rows.size - 1)
+  expect examine(rows[..at], rows[at..]).hairline.rows() <= 4
+}
