@@ -2,7 +2,7 @@
 import ./grid { Gray, Row }
 import ./overlap { is_exact_overlap }
 import ./repeats { repeated_artwork }
-import ./rows { contrast, difference, distance, is_blank, level, ordinary_change }
+import ./rows { blurred, contrast, difference, distance, is_blank, level, ordinary_change }
 import ./shift { aligned, best_offset }
 
 // How strongly a join says that its two slices belong together.
@@ -49,15 +49,34 @@ pub fn compare(upper: [Row], lower: [Row]) -> Fit {
 
   ordinary = ordinary_change(upper, lower) else return :too_thin
   allowed = allowed_change(ordinary)
-  if difference(above, below) <= allowed { return :continues(strength_of(above, below, allowed)) }
+  change = difference(above, below)
 
-  if best_offset(above, below) is some(offset) {
+  // A small shift changes less than a break does, so the search for one starts sooner.
+  if change > ordinary + (ordinary + noise) / 4 and best_offset(above, below) is some(offset) {
     (top, bottom) = aligned(above, below, offset)
     strength = strength_of(top, bottom, allowed)
     if strength > 0 { return :shifted(offset, strength) }
   }
 
-  :broken(measure_break(above, below, ordinary))
+  if change > allowed { return :broken(measure_break(above, below, ordinary)) }
+
+  strength = strength_of(above, below, allowed)
+  if strength == 0 and break_in_texture(upper, lower) is some(found) { return :broken(found) }
+  :continues(strength)
+}
+
+// In a screentone or heavy grain, any change between two rows is ordinary. Blurring evens those
+// out, and leaves the shapes that they fill.
+fn break_in_texture(upper: [Row], lower: [Row]) -> Break? {
+  block = 8
+  depth = 4 * block
+  if upper.size < depth or lower.size < depth { return none }
+
+  top = upper.last_items(depth).chunks(block).map(rows => blurred(rows))
+  bottom = lower.first_items(depth).chunks(block).map(rows => blurred(rows))
+  ordinary = try ordinary_change(top, bottom)
+  if difference(top[top.size - 1], bottom[0]) <= allowed_change(ordinary) { return none }
+  measure_break(top[top.size - 1], bottom[0], ordinary)
 }
 
 // Rows are evidence as far as they're closer than is allowed, and closer than chance would bring

@@ -1,4 +1,5 @@
-import ./drawing { artwork, flat, slid, static }
+import ./drawing { artwork, flat, slid, static, width }
+import ./grid { white }
 
 type Cut = Int where 1 <= it <= 29
 
@@ -37,7 +38,7 @@ test "two single rows can't be judged" { expect compare(artwork(1, 1), artwork(2
 
 test "a sideways shift is measured to the pixel" (seed: u16) {
   art = artwork(seed, 20)
-  offset = each(-24, -2, 2, 7, 24)
+  offset = each(-24, -2, -1, 1, 2, 7, 24)
   expect compare(art[..10], slid(art[10..], offset)) is :shifted(found, _) and found == offset
 }
 
@@ -45,4 +46,14 @@ test "slanted artwork isn't a shift" {
   first = artwork(1, 1)
   slanted = List.filled_by(20, y => slid(first, 2 * y)[0])
   expect compare(slanted[..10], slanted[10..]) is :continues(_)
+}
+
+test "a screentone may be cut anywhere, but may not jump to other columns" {
+  dotted: List<Row> = List.filled_by(80, y => {
+    List.filled_by(width, x => if x < 48 and (x + 2 * y) % 4 < 2 { u16(0) } else { u16(white) })
+  })
+
+  cut = each(38..42)
+  expect compare(dotted[..cut], dotted[cut..]) == :continues(0)
+  expect compare(dotted[..cut], slid(dotted[cut..], 48)) is :broken(_)
 }

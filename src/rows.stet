@@ -45,6 +45,19 @@ pub simd fn contrast(row: [Gray]) -> Int {
   total / row.size
 }
 
+// Averages some rows into one, a square at a time.
+pub fn blurred(rows: [Row]) -> Row {
+  width = rows[0].size
+  var merged = List<Gray>()
+  for left in 0..width by rows.size {
+    right = min(left + rows.size, width)
+    total = rows.sum(row => Int(brightness(row[left..right])))
+    merged.grow_to(right, u16(total / rows.size))
+  }
+
+  merged
+}
+
 // How many rows on each side of a join count as nearby.
 const nearby_rows = 9
 

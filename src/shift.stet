@@ -11,10 +11,10 @@ pub fn aligned(above: [Gray], below: [Gray], offset: Int) -> ([Gray], [Gray]) {
   if offset >= 0 { (above[..shared], below[offset..]) } else { (above[-offset..], below[..shared]) }
 }
 
-// The offset at which the rows are closest, if that's at least twice as close as they are now. A
+// The offset at which the rows are closest, if it removes over a third of their difference. A
 // tie goes to the shorter slide.
 pub fn best_offset(above: [Gray], below: [Gray]) -> Int? {
-  var best: Int? = none, least = difference(above, below) / 2
+  var best: Int? = none, least = difference(above, below) * 2 / 3
   for size in 1..=min(max_shift, above.size / 4) {
     for offset in [size, -size] {
       (top, bottom) = aligned(above, below, offset)
