@@ -1,5 +1,7 @@
-// Pictures for the other tests.
+// Pictures and evidence for the other tests.
 import random
+import ./evidence { Evidence }
+import ./fit { Strength }
 import ./grid { Row, white }
 import ./rows { level }
 
@@ -34,4 +36,11 @@ pub fn static(seed: Int, height: Size) -> List<Row> {
 // Slides rows to the right, and fills the gap with white.
 pub fn slid(rows: [Row], offset: Int) -> List<Row> {
   rows.map(row => List.filled_by(width, x => row.get(x - offset) else white))
+}
+
+// Evidence in which only the listed pairs fit, each given as (upper, lower, strength).
+pub fn fitting(slice_count: Size, pairs: [(Size, Size, Strength)]) -> Evidence {
+  var strengths: List<List<Strength>> = List.filled(slice_count, List.filled(slice_count, 0))
+  for (upper, lower, strength) in pairs { strengths[upper][lower] = strength }
+  Evidence { strengths }
 }
