@@ -1,0 +1,110 @@
+// A suggested order, and the check that it has to pass before the editor sees it.
+import ./evidence { Evidence, margin }
+
+// Slices that move together. They end up at positions `start..end` of the new order.
+pub data Move { start: Size, end: Size }
+
+pub data Plan { order: List<Size>, moves: List<Move> }
+
+pub fn Plan.as_uploaded(slice_count: Size) -> Plan {
+  Plan { order: List.filled_by(slice_count, slice => slice), moves: [] }
+}
+
+spec fn strength(evidence: Evidence, upper: Int, lower: Int) -> Int {
+  if evidence.strengths.get(upper) is some(row) and row.get(lower) is some(found) {
+    found
+  } else {
+    0
+  }
+}
+
+// The strengths of all the joins in an order, added up.
+spec fn score(evidence: Evidence, order: [Size]) -> Int {
+  range_list(1, order.size).sum(at => strength(evidence, order[at - 1], order[at]))
+}
+
+// Put anywhere else, the slices at `start..end` would leave the joins worse by the margin or more.
+spec fn has_no_rival(evidence: Evidence, order: [Size], start: Int, end: Int) -> Bool {
+  rest = order[..start] + order[end..]
+  every to in 0..=rest.size {
+    to == start
+      or score(evidence, rest[..to] + order[start..end] + rest[to..]) + margin
+        <= score(evidence, order)
+  }
+}
+
+spec fn is_sound_move(evidence: Evidence, order: [Size], move: Move) -> Bool {
+  move.start < move.end <= order.size
+    and has_no_rival(evidence, order, move.start, move.end)
+    and every at in move.start..move.end { has_no_rival(evidence, order, at, at + 1) }
+}
+
+// Two slices trade places only if one of them is in a move.
+spec fn lists_every_move(plan: Plan) -> Bool {
+  every later in 0..plan.order.size {
+    every earlier in 0..later {
+      plan.order[earlier] < plan.order[later] or any move in plan.moves {
+        move.start <= earlier < move.end or move.start <= later < move.end
+      }
+    }
+  }
+}
+
+pub spec fn is_sound(evidence: Evidence, plan: Plan) -> Bool {
+  count = evidence.strengths.size
+  uploaded_score = range_list(1, count).sum(slice => strength(evidence, slice - 1, slice))
+  plan.order.size == count
+    and (every slice in 0..count { plan.order.count(each => each == slice) == 1 })
+    and score(evidence, plan.order) > uploaded_score
+    and lists_every_move(plan)
+    and every move in plan.moves { is_sound_move(evidence, plan.order, move) }
+}
+
+pub fn Plan.is_justified(self, evidence: Evidence) -> Bool {
+  claim result == is_sound(evidence, self)
+
+  count = evidence.slice_count()
+  @order.size == count
+    and (every slice in 0..count { @order.count(each => each == slice) == 1 })
+    and total(evidence, @order) > total(evidence, Plan.as_uploaded(count).order)
+    and @leaves_the_rest_in_order()
+    and @moves.all(move => is_clear_move(evidence, @order, move))
+}
+
+fn Plan.leaves_the_rest_in_order(self) -> Bool {
+  claim result == lists_every_move(self)
+
+  is_moved = List.filled_by(@order.size, at => @moves.any(move => move.start <= at < move.end))
+  every later in 0..@order.size {
+    every earlier in 0..later {
+      @order[earlier] < @order[later] or is_moved[earlier] or is_moved[later]
+    }
+  }
+}
+
+fn is_clear_move(evidence: Evidence, order: [Size], move: Move) -> Bool {
+  claim result == is_sound_move(evidence, order, move)
+
+  move.start < move.end <= order.size
+    and is_best_place(evidence, order, move.start, move.end)
+    and every at in move.start..move.end { is_best_place(evidence, order, at, at + 1) }
+}
+
+fn is_best_place(evidence: Evidence, order: [Size], start: Size, end: Size) -> Bool {
+  require start <= end <= order.size
+  claim result == has_no_rival(evidence, order, start, end)
+
+  here = total(evidence, order)
+  rest = order[..start] + order[end..]
+  every to in 0..=rest.size {
+    to == start or total(evidence, rest[..to] + order[start..end] + rest[to..]) + margin <= here
+  }
+}
+
+fn total(evidence: Evidence, order: [Size]) -> Int {
+  claim result == score(evidence, order)
+
+  var sum = 0
+  for at in 1..order.size { sum += evidence.strengths[order[at - 1]][order[at]] }
+  sum
+}

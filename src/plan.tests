@@ -1,0 +1,29 @@
+import ./drawing { fitting }
+
+// Moves slice 3 up to follow slice 0.
+fn one_move() -> Plan {
+  Plan { order: [0, 3, 1, 2], moves: [Move { start: 1, end: 2 }] }
+}
+
+test "a move has to beat every other position by the margin" {
+  rival = each((1, 3), (2, 3), (3, 0), (3, 2))
+  expect one_move().is_justified(fitting(4, [(0, 3, 80), (rival.0, rival.1, 65)]))
+  expect not one_move().is_justified(fitting(4, [(0, 3, 80), (rival.0, rival.1, 66)]))
+}
+
+test "a move has to gain more than the join that it splits" {
+  expect not one_move().is_justified(fitting(4, []))
+  expect not one_move().is_justified(fitting(4, [(0, 3, 80), (0, 1, 80)]))
+}
+
+test "a plan can't lose a slice, repeat one or move one without saying so" {
+  orders: List<List<Size>> = [[0, 3, 1], [0, 3, 1, 1], [0, 3, 1, 4], [0, 3, 2, 1]]
+  order = orders[each(0..4)]
+  expect not Plan { ..one_move(), order }.is_justified(fitting(4, [(0, 3, 80)]))
+}
+
+test "a slice that fits nowhere can't ride along with one that does" {
+  plan = Plan { order: [0, 2, 3, 1], moves: [Move { start: 1, end: 3 }] }
+  expect plan.is_justified(fitting(4, [(0, 2, 80), (2, 3, 80)]))
+  expect not plan.is_justified(fitting(4, [(0, 2, 80)]))
+}
