@@ -1,0 +1,113 @@
+// Works out a likely order.
+//
+// Nothing in the pixels says which chain comes before which, so chains stay as close as they can to
+// the upload. Where that leaves a choice, the slices are left alone.
+import ./evidence { Chain, Evidence }
+import ./plan { Move, Plan, is_sound }
+
+// The artwork of `upper` goes on in `lower`.
+pub data Link { upper: Size, lower: Size }
+
+// `unsettled` has the links that the plan leaves apart.
+pub data Advice { plan: Plan?, unsettled: List<Link> }
+
+pub fn advise(evidence: Evidence) -> Advice {
+  claim if result.plan is some(plan) { is_sound(evidence, plan) }
+
+  var accepted: Plan? = none, unsettled = List<Link>()
+  var start: Size = 0
+  for chains in sections(evidence.chains()) {
+    so_far = (copy accepted) else Plan.as_uploaded(evidence.slice_count())
+    proposal = arrange(chains).map(slices => with_section(so_far, start, slices))
+    if proposal is some(plan) and plan != so_far and plan.is_justified(evidence) {
+      accepted = plan
+    } else {
+      unsettled.append(chains.flat_map(chain => links_apart(chain)))
+    }
+
+    start += chains.sum(chain => chain.size)
+  }
+
+  Advice { plan: accepted, unsettled }
+}
+
+// Cuts the upload wherever no chain crosses, so that doubt in one part doesn't hold up another.
+fn sections(chains: [Chain]) -> List<List<Chain>> {
+  var groups = List<List<Chain>>(), group = List<Chain>(), seen = 0, end = 0
+  for chain in chains.sorted_by(chain => chain.min() else panic("a chain has a slice")) {
+    group.push(chain)
+    seen += chain.size
+    for slice in chain { end = max(end, slice + 1) }
+    if seen == end { groups.push(replace(edit group, [])) }
+  }
+
+  groups
+}
+
+// Strings the chains together, moving one at a time for as long as that leaves more slices in
+// place. Returns none if some chain could just as well go somewhere else.
+fn arrange(section: [Chain]) -> List<Size>? {
+  var chains = section.sorted_by(chain => chain.sorted()[chain.size / 2])
+  var most = staying(joined(chains)).size
+  loop {
+    var has_improved = false, has_tie = false
+    for from in 0..chains.size {
+      for to in 0..chains.size {
+        if to == from { continue }
+        var other = copy chains
+        other.insert(to, other.remove(from))
+        count = staying(joined(other)).size
+        if count == most { has_tie = true }
+        if count > most { (chains, most, has_improved) = (other, count, true) }
+      }
+    }
+
+    if not has_improved {
+      return if has_tie { none } else { joined(chains) }
+    }
+  }
+}
+
+fn joined(chains: [Chain]) -> List<Size> { chains.flat_map(chain => chain) }
+
+// The most slices that needn't move, which is a longest increasing subsequence, from last to first.
+fn staying(slices: [Size]) -> List<Size> {
+  // `ends[n]` is where the subsequence of n + 1 slices with the lowest last slice ends.
+  var ends = List<Size>(), previous = List<Size?>()
+  for at, slice in slices {
+    length = ends.partition_point(end => slices[end] < slice)
+    previous.push(ends.get(length - 1))
+    if length == ends.size { ends.push(at) } else { ends[length] = at }
+  }
+
+  var kept = List<Size>(), next: Size? = ends.last()
+  while next is some(at) {
+    kept.push(slices[at])
+    next = previous[at]
+  }
+
+  kept
+}
+
+// Puts a section's slices into the plan from `start` on. Neighbors that both move are one move.
+fn with_section(take plan: Plan, start: Size, slices: [Size]) -> Plan {
+  kept = Set.of(staying(slices))
+  for offset, slice in slices {
+    at = start + offset
+    plan.order[at] = slice
+    if kept.has(slice) { continue }
+
+    if offset > 0 and slices[offset - 1] + 1 == slice and not kept.has(slices[offset - 1]) {
+      plan.moves[plan.moves.size - 1].end += 1
+    } else {
+      plan.moves.push(Move { start: at, end: at + 1 })
+    }
+  }
+
+  plan
+}
+
+fn links_apart(chain: [Size]) -> List<Link> {
+  links = List.filled_by(chain.size - 1, at => Link { upper: chain[at], lower: chain[at + 1] })
+  links.filter(link => link.lower != link.upper + 1)
+}

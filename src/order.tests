@@ -1,0 +1,61 @@
+import random
+import ./drawing { fitting }
+import ./fit { Strength }
+
+// Each letter is a slice, whose artwork goes on in the next letter of the alphabet.
+fn advice_for(upload: Str) -> Advice {
+  var pairs = List<(Size, Size, Strength)>()
+  for upper, above in upload.bytes {
+    for lower, below in upload.bytes {
+      if below == above + 1 { pairs.push((upper, lower, 60)) }
+    }
+  }
+
+  advise(fitting(upload.size, pairs))
+}
+
+fn likely(upload: Str) -> Text? {
+  plan = try advice_for(upload).plan
+  plan.order.map(slice => upload[slice]).into_text()
+}
+
+test "a sound upload gets no advice" {
+  expect advice_for(each("", "a", "abcd", "xyabmq")) == Advice { plan: none, unsettled: [] }
+}
+
+test "unbroken artwork is put right however it's shuffled" (seed: u16) {
+  var letters = copy "abcdefghij".bytes, rng = random.new(seed)
+  rng.shuffle(edit letters)
+  upload = try letters.into_text()
+  expect (likely(upload) else upload) == "abcdefghij"
+}
+
+test "the fewest slices move, and neighbors move together" {
+  expect advice_for("bcdea").plan?.moves == [Move { start: 0, end: 1 }]
+  expect advice_for("afgbcdeh").plan?.moves == [Move { start: 5, end: 7 }]
+}
+
+test "a stray slice goes back across blank space, and the panels keep their order" {
+  expect likely("xymabz") == "xyzmab"
+  expect likely("xyazbc") == "xyzabc"
+}
+
+test "nothing moves if either of two slices could be the stray" {
+  expect advice_for("axyb") == Advice { plan: none, unsettled: [Link { upper: 0, lower: 3 }] }
+}
+
+test "a slice that fits nowhere isn't given a place" {
+  expect advice_for("abxcd") == Advice { plan: none, unsettled: [Link { upper: 1, lower: 3 }] }
+}
+
+test "nothing moves to a place that has a twin" { expect likely("cabxab") is none }
+
+test "doubt in one part doesn't hold up another" { expect likely("abxcdmonp") == "abxcdmnop" }
+
+test "any evidence gives a whole order or none" (pairs: [(u8, u8, Strength)]) {
+  cells: List<(Size, Size, Strength)> =
+    pairs.map(((a, b, strength)) => (Size(a % 6), Size(b % 6), strength))
+  if advise(fitting(6, cells)).plan is some(plan) {
+    expect plan.order.sorted() == [0, 1, 2, 3, 4, 5] and not plan.moves.is_empty()
+  }
+}
