@@ -1,5 +1,7 @@
 // Inspects a whole episode.
+import ./evidence
 import ./grid { Grid }
+import ./order { Advice, advise }
 import ./repeats { is_distinctive }
 import ./seam { Seam, examine }
 
@@ -11,7 +13,7 @@ pub data Join { y: Int, seam: Seam }
 // Two slices with the same pixels, by their positions in the upload.
 pub data Duplicate { first: Size, again: Size }
 
-pub data Findings { height: Int, joins: List<Join>, duplicates: List<Duplicate> }
+pub data Findings { height: Int, joins: List<Join>, duplicates: List<Duplicate>, advice: Advice }
 
 pub fn Join.is_suspect(self) -> Bool {
   match @seam.fit {
@@ -21,7 +23,10 @@ pub fn Join.is_suspect(self) -> Bool {
 }
 
 pub fn Findings.is_clean(self) -> Bool {
-  @duplicates.is_empty() and not @joins.any(join => join.is_suspect())
+  @advice.plan is none
+    and @advice.unsettled.is_empty()
+    and @duplicates.is_empty()
+    and not @joins.any(join => join.is_suspect())
 }
 
 // Where a slice begins in the whole picture.
@@ -34,6 +39,7 @@ pub fn inspect(slices: [Slice]) -> Findings {
     height: slices.sum(slice => slice.grid.height()),
     joins: inspect_joins(slices),
     duplicates: find_duplicates(slices),
+    advice: advise(evidence.gather(slices.map(slice => slice.grid.rows[..]))),
   }
 }
 

@@ -50,7 +50,8 @@ test "a missing strip and a change of width are reported" with scenarios {
     4 slices, 23 px tall. 2 suspect joins.
 
     Join 2 at y=12, between b and c
-      break: the artwork doesn't continue at x=0-95 (gray changes by 60.2, against 4.0 nearby)
+      break: at x=0-95, so a strip may be missing or out of order
+        the rows differ by 60.2 gray levels on average, against 4.0 nearby
 
     Join 3 at y=22, between c and d
       width: 96 px above, but 2 px below
@@ -103,5 +104,34 @@ test "a hairline is reported, and the overlap behind it" with scenarios {
       hairline: 1 px at the bottom of a, at y=10
       hairline: 2 px at the top of b, at y=11-12
       overlap: 3 identical rows, at y=7-9 and again at y=13-15
+    """)
+}
+
+test "misplaced slices get moves and a likely order" with scenarios {
+  art = flat(255, 6) + artwork(1, 48) + flat(255, 6)
+  expect_report([art[24..36], art[36..48], art[48..], art[..12], art[12..24]], 1, """
+    5 slices, 60 px tall. No suspect joins.
+    Not judged, at blank space: join 3.
+
+    Suggested moves
+      move d, e to the top
+
+    Likely order (as uploaded, wherever the artwork doesn't say)
+      d
+      e
+      a
+      b
+      c
+    """)
+}
+
+test "a better fit is still named if it doesn't settle the order" with scenarios {
+  art = artwork(1, 20)
+  expect_report([art[..10], flat(255, 10), art[10..]], 1, """
+    3 slices, 30 px tall. No suspect joins.
+    Not judged, at blank space: joins 1, 2.
+
+    Better fits that don't settle an order
+      c fits just after a
     """)
 }

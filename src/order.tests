@@ -59,3 +59,19 @@ test "any evidence gives a whole order or none" (pairs: [(u8, u8, Strength)]) {
     expect plan.order.sorted() == [0, 1, 2, 3, 4, 5] and not plan.moves.is_empty()
   }
 }
+
+test "making the moves one by one gives the likely order" (seed: u16) {
+  var letters = copy each("abcdefghij", "abcdmnopxy").bytes, rng = random.new(seed)
+  rng.shuffle(edit letters)
+  plan = advice_for(try letters.into_text()).plan else return
+
+  var order = Plan.as_uploaded(10).order
+  for move in plan.moves {
+    moved = plan.order[move.start..move.end]
+    order.retain(slice => not moved.has(slice))
+    at = if move.start == 0 { 0 } else { (try order.find(plan.order[move.start - 1])) + 1 }
+    order = order[..at] + moved + order[at..]
+  }
+
+  expect order == plan.order
+}

@@ -2,6 +2,8 @@
 import printf
 import ./episode { Findings, Join, Slice }
 import ./fit { Fit }
+import ./order { Link }
+import ./plan { Move, Plan }
 import ./rows { level }
 
 pub fn write(slices: [Slice], findings: Findings) -> Text {
@@ -12,6 +14,12 @@ pub fn write(slices: [Slice], findings: Findings) -> Text {
   }
 
   if not findings.duplicates.is_empty() { paragraphs.push(repeated_slices(names, findings)) }
+  advice = findings.advice
+  if advice.plan is some(plan) {
+    paragraphs.append([moves(names, plan), likely_order(names, plan)])
+  }
+
+  if not advice.unsettled.is_empty() { paragraphs.push(unsettled(names, advice.unsettled)) }
 
   paragraphs.map(lines => lines.join("\n") + "\n").join("\n")
 }
@@ -84,8 +92,9 @@ fn suspect_join(names: [Text], findings: Findings, at: Size) -> List<Text> {
     }
     :broken(found) => {
       columns = span("x", found.first_column, found.last_column)
-      sizes = "gray changes by {levels(found.change)}, against {levels(found.ordinary)} nearby"
-      lines.push("  break: the artwork doesn't continue at {columns} ({sizes})")
+      sizes = "the rows differ by {levels(found.change)} gray levels on average, against {levels(found.ordinary)} nearby"
+      lines.push("  break: at {columns}, so a strip may be missing or out of order")
+      lines.push("    {sizes}")
     }
   }
 
@@ -93,12 +102,41 @@ fn suspect_join(names: [Text], findings: Findings, at: Size) -> List<Text> {
 }
 
 fn repeated_slices(names: [Text], findings: Findings) -> List<Text> {
-  var lines: List<Text> = ["Repeated slices"]
-  for pair in findings.duplicates {
+  headed("Repeated slices", findings.duplicates.map(pair => {
     again = "{names[pair.again]} at y={findings.top_of(pair.again)}"
-    lines.push("  {again} is identical to {names[pair.first]} at y={findings.top_of(pair.first)}")
-  }
+    "{again} is identical to {names[pair.first]} at y={findings.top_of(pair.first)}"
+  }))
+}
 
+fn moves(names: [Text], plan: Plan) -> List<Text> {
+  ordered = plan.order.map(slice => names[slice])
+  headed("Suggested moves", plan.moves.map(move => describe_move(ordered, move)))
+}
+
+// The moves come from top to bottom, so the slice that each one names is already in its place.
+fn describe_move(ordered: [Text], move: Move) -> Text {
+  moved = ordered[move.start..move.end].join(", ")
+  if move.start == 0 { return "move {moved} to the top" }
+  "move {moved} to just after {ordered[move.start - 1]}"
+}
+
+fn likely_order(names: [Text], plan: Plan) -> List<Text> {
+  headed(
+    "Likely order (as uploaded, wherever the artwork doesn't say)",
+    plan.order.map(slice => names[slice]),
+  )
+}
+
+fn unsettled(names: [Text], links: [Link]) -> List<Text> {
+  headed(
+    "Better fits that don't settle an order",
+    links.map(link => "{names[link.lower]} fits just after {names[link.upper]}"),
+  )
+}
+
+fn headed(heading: Str, items: [Text]) -> List<Text> {
+  var lines: List<Text> = [heading]
+  for item in items { lines.push("  {item}") }
   lines
 }
 
