@@ -82,10 +82,13 @@ fn break_in_texture(upper: [Row], lower: [Row]) -> Break? {
 // Rows are evidence as far as they're closer than is allowed, and closer than chance would bring
 // them. Without the second test, a noisy edge would fit anything.
 fn strength_of(above: [Gray], below: [Gray], allowed: Int) -> Strength {
-  ceiling = min(allowed, min(contrast(above), contrast(below)))
-  change = difference(above, below)
+  ceiling = min(allowed, min(contrast(middle(above)), contrast(middle(below))))
+  change = max(difference(above, below), difference(middle(above), middle(below)))
   if change >= ceiling { 0 } else { 100 * (ceiling - change) / (ceiling + noise) }
 }
+
+// Margins and frames are alike in every panel, so evidence has to come from between them.
+fn middle(row: [Gray]) -> [Gray] { row[row.size / 8..row.size - row.size / 8] }
 
 fn measure_break(above: [Gray], below: [Gray], ordinary: Int) -> Break {
   differs = List.filled_by(above.size, x => distance(above[x], below[x]) > allowed_change(ordinary))

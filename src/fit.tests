@@ -1,5 +1,5 @@
 import ./drawing { artwork, flat, slid, static, width }
-import ./grid { white }
+import ./grid { Row, white }
 
 type Cut = Int where 1 <= it <= 29
 
@@ -56,4 +56,13 @@ test "a screentone may be cut anywhere, but may not jump to other columns" {
   cut = each(38..42)
   expect compare(dotted[..cut], dotted[cut..]) == :continues(0)
   expect compare(dotted[..cut], slid(dotted[cut..], 48)) is :broken(_)
+}
+
+test "an empty frame or a panel's border isn't evidence" {
+  is_border = each(false, true)
+  row: Row = List.filled_by(width, x => {
+    if x is 6 | 89 or (is_border and 6 < x < 89) { u16(0) } else { u16(white) }
+  })
+
+  expect compare([row, row], [row, row]) == :continues(0)
 }
