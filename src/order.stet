@@ -45,7 +45,8 @@ fn sections(chains: [Chain]) -> List<List<Chain>> {
 }
 
 // Strings the chains together, moving one at a time for as long as that leaves more slices in
-// place. Returns none if some chain could just as well go somewhere else.
+// place. Returns none if some chain could just as well go somewhere else, or if the upload is too
+// scrambled to go by.
 fn arrange(section: [Chain]) -> List<Size>? {
   var chains = section.sorted_by(chain => chain.sorted()[chain.size / 2])
   var most = staying(joined(chains)).size
@@ -62,9 +63,11 @@ fn arrange(section: [Chain]) -> List<Size>? {
       }
     }
 
-    if not has_improved {
-      return if has_tie { none } else { joined(chains) }
-    }
+    if has_improved { continue }
+
+    slices = joined(chains)
+    is_scrambled = chains.size > 1 and 2 * most <= slices.size
+    return if has_tie or is_scrambled { none } else { slices }
   }
 }
 

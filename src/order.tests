@@ -75,3 +75,7 @@ test "making the moves one by one gives the likely order" (seed: u16) {
 
   expect order == plan.order
 }
+
+test "a scrambled upload says nothing about which panel comes first" {
+  expect likely("czabyx") is none
+}
