@@ -18,7 +18,7 @@ pub data Findings { height: Int, joins: List<Join>, duplicates: List<Duplicate>,
 pub fn Join.is_suspect(self) -> Bool {
   match @seam.fit {
     :blank | :too_thin | :continues(_) => @seam.hairline.rows() > 0
-    :unequal_widths(_, _) | :shifted(_, _) | :overlap(_) | :broken(_) => true
+    :unequal_widths(_, _) | :shifted(_, _) | :overlap(_, _) | :broken(_) => true
   }
 }
 

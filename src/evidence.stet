@@ -7,6 +7,9 @@ import ./seam { examine }
 // Two choices whose strengths are closer than this fit about as well as each other.
 pub const margin = 15
 
+// Unrelated line art can come close to this strength by chance.
+const convincing = 30
+
 // Slices are numbered in the order of the upload. `strengths[a][b]` is for b directly below a.
 pub data Evidence { strengths: List<List<Strength>> }
 
@@ -23,10 +26,10 @@ fn strength_between(upper: [Row], lower: [Row]) -> Strength {
 
 pub fn Evidence.slice_count(self) -> Size { @strengths.size }
 
-// Whether two slices fit each other clearly better than either fits any other.
+// Whether two slices fit each other well, and clearly better than either fits any other.
 fn Evidence.is_clear_match(self, upper: Size, lower: Size) -> Bool {
   rival_limit = @strengths[upper][lower] - margin
-  rival_limit >= 0 and every other in 0..@slice_count() {
+  @strengths[upper][lower] >= convincing and every other in 0..@slice_count() {
     (other == lower or @strengths[upper][other] <= rival_limit)
       and (other == upper or @strengths[other][lower] <= rival_limit)
   }

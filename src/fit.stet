@@ -14,7 +14,7 @@ pub type Fit =
   | unequal_widths(upper: Size, lower: Size)
   | continues(Strength)
   | shifted(right_by: Int, strength: Strength)
-  | overlap(rows: Size)
+  | overlap(rows: Size, strength: Strength)
   | broken(Break)
 
 // The columns are the first and last that differ by more than is allowed.
@@ -25,10 +25,9 @@ pub data Break { change: Int, ordinary: Int, first_column: Size, last_column: Si
 pub fn Fit.strength(self) -> Strength {
   match self {
     :blank | :too_thin | :unequal_widths(_, _) | :broken(_) => 0
-    :continues(strength) => strength
+    :continues(strength) | :overlap(_, strength) => strength
     // One of many offsets is likelier to fit by chance.
     :shifted(_, strength) => strength / 2
-    :overlap(_) => 100
   }
 }
 
@@ -39,12 +38,17 @@ pub fn allowed_change(ordinary: Int) -> Int { 2 * ordinary + noise }
 
 pub fn compare(upper: [Row], lower: [Row]) -> Fit {
   require upper.size > 0, lower.size > 0
-  claim if result is :overlap(count) { is_exact_overlap(upper, lower, count) }
+  claim if result is :overlap(count, _) { is_exact_overlap(upper, lower, count) }
 
   above = upper[upper.size - 1]
   below = lower[0]
   if above.size != below.size { return :unequal_widths(above.size, below.size) }
-  if repeated_artwork(upper, lower) is some(count) { return :overlap(count) }
+  if repeated_artwork(upper, lower) is some(count) {
+    // A gutter and an empty frame could be the start of any panel.
+    is_generic = lower[..count].all(row => is_blank(middle(row)))
+    return :overlap(count, if is_generic { 0 } else { 100 })
+  }
+
   if is_blank(above) or is_blank(below) { return :blank }
 
   ordinary = ordinary_change(upper, lower) else return :too_thin

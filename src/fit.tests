@@ -65,4 +65,5 @@ test "an empty frame or a panel's border isn't evidence" {
   })
 
   expect compare([row, row], [row, row]) == :continues(0)
+  expect compare(flat(255, 9) + [row], flat(255, 6) + [row]) == :overlap(7, 0)
 }

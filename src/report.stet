@@ -84,7 +84,7 @@ fn suspect_join(names: [Text], findings: Findings, at: Size) -> List<Text> {
       direction = if offset > 0 { "right" } else { "left" }
       lines.push("  shift: the artwork below sits {offset.abs()} px to the {direction}")
     }
-    :overlap(count) => {
+    :overlap(count, _) => {
       first = span("y", top - count, top - 1)
       second = span("y", bottom, bottom + count - 1)
       rows = count.with_noun("identical row", "identical rows")

@@ -17,7 +17,7 @@ pub data Seam { hairline: Hairline, fit: Fit }
 
 pub fn examine(upper: [Row], lower: [Row]) -> Seam {
   require upper.size > 0, lower.size > 0
-  claim if result.fit is :overlap(count) {
+  claim if result.fit is :overlap(count, _) {
     is_exact_overlap(
       upper[..upper.size - result.hairline.above],
       lower[result.hairline.below..],
@@ -26,7 +26,7 @@ pub fn examine(upper: [Row], lower: [Row]) -> Seam {
   }
 
   as_given = Seam { hairline: Hairline {}, fit: compare(upper, lower) }
-  if as_given.fit is :overlap(_) | :unequal_widths(_, _) { return as_given }
+  if as_given.fit is :overlap(_, _) | :unequal_widths(_, _) { return as_given }
 
   for thickness in 1..=max_hairline_rows {
     for above in 0..=thickness {
@@ -56,7 +56,7 @@ fn fit_across(upper: [Row], lower: [Row], hairline: Hairline) -> Fit? {
   is_hairline = match fit {
     :too_thin | :unequal_widths(_, _) | :broken(_) => false
     :blank => line.crosses_blank_space()
-    :continues(_) | :shifted(_, _) | :overlap(_) => {
+    :continues(_) | :shifted(_, _) | :overlap(_, _) => {
       allowed = allowed_change(try ordinary_change(top, bottom))
       line.all(row => line.tint(row) > allowed or (fit.strength() > 0 and line.wipes_out(row)))
     }

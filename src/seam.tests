@@ -22,7 +22,7 @@ test "a line across blank space is a hairline" {
 test "a shift or an overlap is found behind a hairline" {
   art = artwork(1, 20)
   expect examine(art[..10] + flat(0, 1), slid(art[10..], 5)).fit is :shifted(5, _)
-  expect examine(art[..10] + flat(0, 1), art[6..]).fit == :overlap(4)
+  expect examine(art[..10] + flat(0, 1), art[6..]).fit == :overlap(4, 100)
 }
 
 test "a gutter, however thin, or a panel's own border is no hairline" {
