@@ -2,7 +2,7 @@
 import parallel
 import ./fit { Strength }
 import ./grid { Row }
-import ./seam { examine }
+import ./seam { examine, touches_blank_space }
 
 // Two choices whose strengths are closer than this fit about as well as each other.
 pub const margin = 15
@@ -14,6 +14,19 @@ const convincing = 30
 pub data Evidence { strengths: List<List<Strength>> }
 
 pub fn gather(slices: [[Row]]) -> Evidence {
+  require every slice in slices { slice.size > 0 }
+
+  // Blank space counts for nothing, as a break does. Only repeated artwork can link slices across
+  // it.
+  claim result.strengths.size == slices.size
+  claim every a in 0..slices.size {
+    every b in 0..slices.size {
+      fit = examine(slices[a], slices[b]).fit
+      is_only_blank = touches_blank_space(slices[a], slices[b]) and fit is not :overlap(_, _)
+      if is_only_blank or fit is :broken(_) { result.strengths[a][b] == 0 }
+    }
+  }
+
   strengths = parallel.map(slices, upper => slices.map(lower => strength_between(upper, lower)))
   Evidence { strengths }
 }

@@ -2,7 +2,9 @@
 import ./grid { Gray, Row }
 import ./overlap { is_exact_overlap }
 import ./repeats { repeated_artwork }
-import ./rows { blurred, contrast, difference, distance, is_blank, level, ordinary_change }
+import ./rows {
+  blurred, contrast, difference, distance, is_blank, is_one_shade, level, ordinary_change,
+}
 import ./shift { aligned, best_offset }
 
 // How strongly a join says that its two slices belong together.
@@ -39,6 +41,15 @@ pub fn allowed_change(ordinary: Int) -> Int { 2 * ordinary + noise }
 pub fn compare(upper: [Row], lower: [Row]) -> Fit {
   require upper.size > 0, lower.size > 0
   claim if result is :overlap(count, _) { is_exact_overlap(upper, lower, count) }
+
+  // Blank rows alone are no overlap, and they neither continue nor break the artwork.
+  claim if result is :overlap(count, _) {
+    any row in lower[..count] { not is_one_shade(row) }
+  }
+
+  claim if is_one_shade(upper[upper.size - 1]) or is_one_shade(lower[0]) {
+    result is :blank | :unequal_widths(_, _) | :overlap(_, _)
+  }
 
   above = upper[upper.size - 1]
   below = lower[0]

@@ -60,6 +60,57 @@ pub spec fn is_sound(evidence: Evidence, plan: Plan) -> Bool {
     and every move in plan.moves { is_sound_move(evidence, plan.order, move) }
 }
 
+// The editor is never told to move a slice that fits neither of its new neighbors, such as one that
+// has blank space at both ends.
+pub proof fn moves_rest_on_artwork(evidence: Evidence, plan: Plan, move: Move, at: Size) {
+  require is_sound(evidence, plan), plan.moves.has(move), move.start <= at < move.end
+  claim (at > 0 and strength(evidence, plan.order[at - 1], plan.order[at]) > 0)
+    or (at + 1 < plan.order.size and strength(evidence, plan.order[at], plan.order[at + 1]) > 0)
+
+  // Otherwise it would do as well at one end of the episode.
+  order = plan.order
+  (above, slice, below) = (order[..at], order[at..at + 1], order[at + 1..])
+  rest = above + below
+  prove has_no_rival(evidence, order, at, at + 1)
+  prove order == above + slice + below
+  score_of_joined(evidence, above, slice)
+  score_of_joined(evidence, above + slice, below)
+  score_of_joined(evidence, above, below)
+  if at > 0 {
+    prove rest[..0] + slice + rest[0..] == slice + rest
+    score_of_joined(evidence, slice, rest)
+  } else {
+    prove rest[..rest.size] + slice + rest[rest.size..] == rest + slice
+    score_of_joined(evidence, rest, slice)
+  }
+}
+
+proof fn score_of_joined(evidence: Evidence, above: [Size], below: [Size]) {
+  spec join = if above.size > 0 and below.size > 0 {
+    strength(evidence, above[above.size - 1], below[0])
+  } else {
+    0
+  }
+
+  claim score(evidence, above + below) == score(evidence, above) + join + score(evidence, below)
+
+  if below.size > 0 {
+    shorter = below[..below.size - 1]
+    score_of_joined(evidence, above, shorter)
+    prove (above + below)[..above.size + below.size - 1] == above + shorter
+    score_of_last(evidence, below)
+    score_of_last(evidence, above + below)
+  }
+}
+
+proof fn score_of_last(evidence: Evidence, order: [Size]) {
+  spec last = order.size - 1
+  claim if last > 0 {
+    score(evidence, order)
+      == score(evidence, order[..last]) + strength(evidence, order[last - 1], order[last])
+  }
+}
+
 pub fn Plan.is_justified(self, evidence: Evidence) -> Bool {
   claim result == is_sound(evidence, self)
 

@@ -11,7 +11,16 @@ pub const shade_tolerance = 8 * level
 fn without_sides(row: [Gray]) -> [Gray] { row[row.size / 200..row.size - row.size / 200] }
 
 // A blank row is all one shade, which needn't be white.
+pub spec fn is_one_shade(row: [Gray]) -> Bool {
+  inner = row[row.size / 200..row.size - row.size / 200]
+  every a in inner {
+    every b in inner { Int(a) - Int(b) <= shade_tolerance }
+  }
+}
+
 pub fn is_blank(row: [Gray]) -> Bool {
+  claim result == is_one_shade(row)
+
   inner = without_sides(row)
   (some(darkest), some(lightest)) = (inner.min(), inner.max()) else return true
   Int(lightest) - Int(darkest) <= shade_tolerance

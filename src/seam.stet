@@ -2,7 +2,7 @@
 import ./fit { Fit, allowed_change, compare }
 import ./grid { Gray, Row }
 import ./overlap { is_exact_overlap }
-import ./rows { brightness, distance, is_blank, ordinary_change, shade_tolerance }
+import ./rows { brightness, distance, is_blank, is_one_shade, ordinary_change, shade_tolerance }
 
 // A band that's any thicker is blank space, or part of the drawing.
 const max_hairline_rows = 4
@@ -15,6 +15,13 @@ pub fn Hairline.rows(self) -> Int { @above + @below }
 // The fit is that of the slices without their hairline.
 pub data Seam { hairline: Hairline, fit: Fit }
 
+// One side of the join is blank for more rows than a hairline has, or all the way through.
+pub spec fn touches_blank_space(upper: [Row], lower: [Row]) -> Bool {
+  depth = max_hairline_rows + 1
+  (every y in max(upper.size - depth, 0)..upper.size { is_one_shade(upper[y]) })
+    or every y in 0..min(depth, lower.size) { is_one_shade(lower[y]) }
+}
+
 pub fn examine(upper: [Row], lower: [Row]) -> Seam {
   require upper.size > 0, lower.size > 0
   claim if result.fit is :overlap(count, _) {
@@ -23,6 +30,14 @@ pub fn examine(upper: [Row], lower: [Row]) -> Seam {
       lower[result.hairline.below..],
       count,
     )
+  }
+
+  claim if result.fit is :overlap(count, _) {
+    any row in lower[result.hairline.below..][..count] { not is_one_shade(row) }
+  }
+
+  claim if touches_blank_space(upper, lower) {
+    result.fit is :blank | :unequal_widths(_, _) | :overlap(_, _)
   }
 
   as_given = Seam { hairline: Hairline {}, fit: compare(upper, lower) }
