@@ -6,11 +6,13 @@ import io
 import system
 import ./decode { decode }
 import ./episode { Slice }
+import ./file_names { slice_names }
 import ./report
 
 // Checks the joins between the slices of a vertical comic.
+// Exits with 0 if nothing is suspect, 1 if something is, and 2 if the check couldn't be made.
 data Options {
-  slices: Files,  // PGM pictures or grids of numbers, from top to bottom
+  slices: Files,  // PGM pictures or grids of numbers, from top to bottom, or a folder of them
 }
 
 type Files = List<cli.File> where it.size > 0
@@ -21,13 +23,28 @@ Options is cli.Cli { slices as "SLICE" }
 type Trouble { message: Text }
 
 fn read_slice(path: Path, name: Str) -> Slice {
-  file = io.read(path) catch e { fail Trouble { message: "{e.unquoted()}" } }
+  file = io.read(path)
   grid = decode(file) catch problem { fail Trouble { message: "{name}: {problem.message()}" } }
   Slice { name, grid }
 }
 
+fn read_operand(file: cli.File) -> List<Slice> {
+  path = file.path()
+  if io.stat(path)?.kind != :folder { return [read_slice(path, file.text())] }
+
+  names = slice_names(io.list_names(path))
+  if names.is_empty() {
+    fail Trouble { message: "{file.text()}: there are no .pgm or .txt slices" }
+  }
+
+  names.map(name => read_slice("{path}/{name}", "{file.text().trim_suffix("/")}/{name}"))
+}
+
 fn run(options: Options) -> u8 {
-  slices = options.slices.map(file => read_slice(file.path(), file.text()))
+  slices = options.slices.flat_map(file => read_operand(file)) catch io.Error(e) {
+    fail Trouble { message: e.unquoted() }
+  }
+
   findings = episode.inspect(slices)
   io.write_stdout(report.write(slices, findings)) catch e {
     fail Trouble { message: "the report is incomplete: {e}" }

@@ -135,3 +135,19 @@ test "a better fit is still named if it doesn't settle the order" with scenarios
       c fits just after a
     """)
 }
+
+test "a folder's slices are taken in counting order" with scenarios {
+  with_tool(() => {
+    write_file("episode/cover.png", "")
+    expect run_command("episode") == refusal("episode: there are no .pgm or .txt slices")
+
+    art = artwork(1, 20)
+    write_slice("episode/9.txt", art[..10])
+    write_slice("episode/10.txt", art[10..])
+    expect run_command("episode")
+      == CommandResult { stdout: "2 slices, 20 px tall. No suspect joins.\n" }
+
+    write_file("episode/11.txt", "")
+    expect run_command("episode/") == refusal("episode/11.txt: there are no pixels")
+  })
+}

@@ -87,7 +87,7 @@ fn suspect_join(names: [Text], findings: Findings, at: Size) -> List<Text> {
     :overlap(count, _) => {
       first = span("y", top - count, top - 1)
       second = span("y", bottom, bottom + count - 1)
-      rows = count.with_noun("identical row", "identical rows")
+      rows = "{count} identical {if count == 1 { "row" } else { "rows" }}"
       lines.push("  overlap: {rows}, at {first} and again at {second}")
     }
     :broken(found) => {
