@@ -23,10 +23,7 @@ pub fn Join.is_suspect(self) -> Bool {
 }
 
 pub fn Findings.is_clean(self) -> Bool {
-  @advice.plan is none
-    and @advice.unsettled.is_empty()
-    and @duplicates.is_empty()
-    and not @joins.any(join => join.is_suspect())
+  @advice.is_empty() and @duplicates.is_empty() and not @joins.any(join => join.is_suspect())
 }
 
 // Where a slice begins in the whole picture.

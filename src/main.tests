@@ -74,7 +74,7 @@ test "an overlap is reported with its exact size" with scenarios {
 test "a slice that's uploaded twice is found at any distance, unless it's blank" with scenarios {
   panel = flat(255, 5) + artwork(1, 10) + flat(255, 5)
   expect_report([panel, flat(255, 8), panel, flat(255, 8)], 1, """
-    4 slices, 56 px tall. No suspect joins.
+    4 slices, 56 px tall. No suspect joins. Some slices are repeated.
     Not judged, at blank space: joins 1, 2, 3.
 
     Repeated slices
@@ -110,7 +110,7 @@ test "a hairline is reported, and the overlap behind it" with scenarios {
 test "misplaced slices get moves and a likely order" with scenarios {
   art = flat(255, 6) + artwork(1, 48) + flat(255, 6)
   expect_report([art[24..36], art[36..48], art[48..], art[..12], art[12..24]], 1, """
-    5 slices, 60 px tall. No suspect joins.
+    5 slices, 60 px tall. No suspect joins. Some slices fit better elsewhere.
     Not judged, at blank space: join 3.
 
     Suggested moves
@@ -128,7 +128,7 @@ test "misplaced slices get moves and a likely order" with scenarios {
 test "a better fit is still named if it doesn't settle the order" with scenarios {
   art = artwork(1, 20)
   expect_report([art[..10], flat(255, 10), art[10..]], 1, """
-    3 slices, 30 px tall. No suspect joins.
+    3 slices, 30 px tall. No suspect joins. Some slices fit better elsewhere.
     Not judged, at blank space: joins 1, 2.
 
     Better fits that don't settle an order

@@ -11,6 +11,8 @@ pub data Link { upper: Size, lower: Size }
 // `unsettled` has the links that the plan leaves apart.
 pub data Advice { plan: Plan?, unsettled: List<Link> }
 
+pub fn Advice.is_empty(self) -> Bool { @plan is none and @unsettled.is_empty() }
+
 pub fn advise(evidence: Evidence) -> Advice {
   claim if result.plan is some(plan) { is_sound(evidence, plan) }
 

@@ -34,6 +34,8 @@ fn summary(names: [Text], findings: Findings) -> List<Text> {
   }
 
   var lines: List<Text> = ["{slices}, {findings.height} px tall. {verdict}."]
+  if not findings.duplicates.is_empty() { lines[0] += " Some slices are repeated." }
+  if not findings.advice.is_empty() { lines[0] += " Some slices fit better elsewhere." }
   if joins_with(findings.joins, :blank) is some(joins) {
     lines.push("Not judged, at blank space: {joins}.")
   }
