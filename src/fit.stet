@@ -63,19 +63,18 @@ pub fn compare(upper: [Row], lower: [Row]) -> Fit {
   if is_blank(above) or is_blank(below) { return :blank }
 
   ordinary = ordinary_change(upper, lower) else return :too_thin
-  allowed = allowed_change(ordinary)
   change = difference(above, below)
 
   // A small shift changes less than a break does, so the search for one starts sooner.
   if change > ordinary + (ordinary + noise) / 4 and best_offset(above, below) is some(offset) {
     (top, bottom) = aligned(above, below, offset)
-    strength = strength_of(top, bottom, allowed)
+    strength = strength_of(top, bottom, ordinary)
     if strength > 0 { return :shifted(offset, strength) }
   }
 
-  if change > allowed { return :broken(measure_break(above, below, ordinary)) }
+  if change > allowed_change(ordinary) { return :broken(measure_break(above, below, ordinary)) }
 
-  strength = strength_of(above, below, allowed)
+  strength = strength_of(above, below, ordinary)
   if strength == 0 and break_in_texture(upper, lower) is some(found) { return :broken(found) }
   :continues(strength)
 }
@@ -96,10 +95,20 @@ fn break_in_texture(upper: [Row], lower: [Row]) -> Break? {
 
 // Rows are evidence as far as they're closer than is allowed, and closer than chance would bring
 // them. Without the second test, a noisy edge would fit anything.
-fn strength_of(above: [Gray], below: [Gray], allowed: Int) -> Strength {
-  ceiling = min(allowed, min(contrast(middle(above)), contrast(middle(below))))
+fn strength_of(above: [Gray], below: [Gray], ordinary: Int) -> Strength {
+  ceiling = min(allowed_change(ordinary), min(contrast(middle(above)), contrast(middle(below))))
   change = max(difference(above, below), difference(middle(above), middle(below)))
-  if change >= ceiling { 0 } else { 100 * (ceiling - change) / (ceiling + noise) }
+  if change >= ceiling { return 0 }
+  if is_screentone(above, ordinary) and is_screentone(below, ordinary) { return 1 }
+  100 * (ceiling - change) / (ceiling + noise)
+}
+
+// A screentone has many dots, which change a lot from row to row. Two unrelated patches can then
+// match better than true neighbors do, so a close match is next to no evidence.
+fn is_screentone(row: [Gray], ordinary: Int) -> Bool {
+  var edges = 0
+  for x in 1..row.size { edges += Int(distance(row[x - 1], row[x]) > 128 * level) }
+  edges >= 24 and 4 * ordinary > contrast(row)
 }
 
 // Margins and frames are alike in every panel, so evidence has to come from between them.

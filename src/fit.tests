@@ -67,3 +67,17 @@ test "an empty frame or a panel's border isn't evidence" {
   expect compare([row, row], [row, row]) == :continues(0)
   expect compare(flat(255, 9) + [row], flat(255, 6) + [row]) == :overlap(7, 0)
 }
+
+fn tone_patch(columns: Int, height: Size) -> List<Row> {
+  List.filled_by(height, y => {
+    List.filled_by(width, x => if x < columns and (x + y / 2 * 2) % 4 < 2 {
+      u16(0)
+    } else {
+      u16(white)
+    })
+  })
+}
+
+test "two patches of the same screentone are next to no evidence" {
+  expect compare(tone_patch(56, 41), tone_patch(68, 41)[1..]) == :continues(1)
+}
