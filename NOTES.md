@@ -16,3 +16,27 @@
 5. A suggested order has every slice exactly once.
 6. A reported pixel position is where the join really is in the tall picture.
 7. A file that can't be read in full is refused, and never checked as if it were whole.
+
+## Other rules that a user would notice
+- A row is blank if its grays are within 8 levels of each other, in any shade. The outer 1/200 of the
+  width on each side is ignored. A textured gutter counts as artwork.
+- The ordinary change is the largest between the 9 rows on each side of a join, leaving out the top
+  sixth. A break needs twice that, plus one gray level.
+- Rows that are too busy to tell are compared again in 8 px squares, if both slices have 32 rows.
+  The break's figures and columns are then those of the squares.
+- A join between two slices of one row each isn't judged.
+- Shifts are looked for up to 64 px, or a quarter of the width if that's less. A larger one is a break.
+- A thin line between two different pictures is taken as a gutter or a panel's border, so neither a
+  hairline nor a break is reported there. Lines down a slice's sides aren't reported.
+- One repeated row isn't an overlap if other rows nearby are doubled too. Rows that were compressed
+  separately may no longer be identical, and then show at most as a break.
+- A slice that's blank, or only a repeating pattern, isn't reported as repeated.
+- Slices of different widths aren't compared any further.
+- A join scores from 0 to 100. Two slices are brought together only at 30 or more, and anything within
+  15 of the best "fits about as well". A shifted join scores half. Frames and margins, in the outer
+  eighth on each side, and screentone aren't enough to bring slices together.
+- Across blank space, the order is the one that moves the fewest slices that the search can find. If
+  that's a tie, or half of the slices involved would move, they're left alone, and their better fits
+  are listed.
+- Suggested moves are to be made in the order that they're listed.
+- In a folder, hidden files and files with other endings are passed over.
