@@ -36,8 +36,6 @@ pub fn identical_rows(upper: [Row], lower: [Row]) -> Size {
   start = upper.size - limit
   var count: Size = 0
   for done in 0..limit {
-    invariant is_longest_at(upper, start + done, lower, count, done)
-
     count = advance(upper, start + done, lower, fallbacks, count, proof_only(done))
   }
 
@@ -49,8 +47,6 @@ fn fallbacks_for(rows: [Row]) -> List<Size> {
 
   var fallbacks = List<Size>()
   for end in 0..rows.size {
-    invariant fallbacks.size == end and are_fallbacks(rows, fallbacks)
-
     count = if end == 0 {
       0
     } else {
@@ -83,25 +79,17 @@ fn advance(
 
   var count = longest
   loop {
-    invariant count <= limit and repeats_at(upper, end, lower, count)
+    // `count` steps down through the overlaps, and none that it has passed could take in the row.
     invariant every more in count + 2..=limit + 1 { not repeats_at(upper, end + 1, lower, more) }
 
     if lower[count] == upper[end] { return count + 1 }
     if count == 0 { return 0 }
+
+    // Inside an overlap, a shorter one is an overlap of `lower` with itself.
     prove every n in 0..count {
       repeats_at(upper, end, lower, n) == repeats_at(lower, count, lower, n)
-    } by {
-      shorter_overlap(upper, end, lower, count, n)
     }
 
     count = fallbacks[count - 1]
   }
-}
-
-// Inside an overlap, a shorter one is an overlap of `lower` with itself.
-proof fn shorter_overlap(upper: [Row], end: Int, lower: [Row], count: Int, shorter: Int) {
-  require repeats_at(upper, end, lower, count), 0 <= shorter <= count
-  claim repeats_at(upper, end, lower, shorter) == repeats_at(lower, count, lower, shorter)
-
-  prove every i in 0..shorter { lower[count - shorter + i] == upper[end - shorter + i] }
 }

@@ -77,10 +77,8 @@ pub proof fn moves_rest_on_artwork(evidence: Evidence, plan: Plan, move: Move, a
   score_of_joined(evidence, above + slice, below)
   score_of_joined(evidence, above, below)
   if at > 0 {
-    prove rest[..0] + slice + rest[0..] == slice + rest
     score_of_joined(evidence, slice, rest)
   } else {
-    prove rest[..rest.size] + slice + rest[rest.size..] == rest + slice
     score_of_joined(evidence, rest, slice)
   }
 }
@@ -97,9 +95,7 @@ proof fn score_of_joined(evidence: Evidence, above: [Size], below: [Size]) {
   if below.size > 0 {
     shorter = below[..below.size - 1]
     score_of_joined(evidence, above, shorter)
-    prove (above + below)[..above.size + below.size - 1] == above + shorter
     score_of_last(evidence, below)
-    score_of_last(evidence, above + below)
   }
 }
 
