@@ -70,7 +70,7 @@ screentone can, rarely, pass for neighbors. NOTES.md has the exact rules.
 Proved:
 - An overlap's count is exact: leaving out any hairline, that many rows are identical, and no longer
   run is. They're never all blank.
-- Where five or more blank rows, or a whole blank slice, touch a join, it counts for nothing in an
+- A join with five or more blank rows on one side, or a whole blank slice, counts for nothing in an
   order, unless artwork is repeated across it. A break counts for nothing either, so nothing is
   gained by hiding one behind blank space.
 - Every join's y is the total height of the slices above it.
