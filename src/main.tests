@@ -1,6 +1,6 @@
 // These tests run the real main on a simulated machine.
 import server/scenarios { CommandResult, run_command, write_file }
-import ./drawing { artwork, flat, slid }
+import ./drawing { artwork, flat, slid, striped_panel }
 import ./grid { Row }
 import ./rows { level }
 
@@ -25,10 +25,15 @@ fn write_slice(name: Str, rows: [Row]) {
 
 // Checks the slices, as files named a, b, c and so on.
 fn expect_report(slices: [List<Row>], exit_code: u8, expected: Str) {
+  names = List.filled_by(slices.size, at => "{Char('a' + u8(at))}")
+  expect_named_report(names.join(" "), slices, exit_code, expected)
+}
+
+// `names` is the command line, with a word for each slice.
+fn expect_named_report(names: Str, slices: [List<Row>], exit_code: u8, expected: Str) {
   with_tool(() => {
-    names = List.filled_by(slices.size, at => "{Char('a' + u8(at))}")
-    for at, name in names { write_slice(name, slices[at]) }
-    expect run_command(names.join(" ")) == CommandResult { exit_code, stdout: "{expected}\n" }
+    for at, name in names.words().list() { write_slice(name, slices[at]) }
+    expect run_command(names) == CommandResult { exit_code, stdout: "{expected}\n" }
   })
 }
 
@@ -150,4 +155,206 @@ test "a folder's slices are taken in counting order" with scenarios {
     write_file("episode/11.txt", "")
     expect run_command("episode/") == refusal("episode/11.txt: there are no pixels")
   })
+}
+
+const opening = striped_panel(
+  [68, 291, 32, 130, 60, 253, 230, 241, 333, 194, 107, 48],
+  [7, 4, 7, 7, 4, 7, 6, 5, 4, 6, 4, 4],
+  18,
+)
+
+const ending = striped_panel(
+  [28, 46, 43, 184, 86, 342, 157, 128, 310, 108, 310, 18],
+  [5, 7, 7, 6, 7, 6, 4, 4, 6, 7, 6, 7],
+  12,
+)
+
+// Two panels, whose slices 1, 2, 3 and 10, 11 are in the order that a shell lists them.
+fn sorted_as_text() -> List<List<Row>> {
+  [opening[..11], ending[..11], ending[11..], opening[11..17], opening[17..]]
+}
+
+test "the ending isn't put first when the names' order fits as well" with scenarios {
+  expect_named_report("1.txt 10.txt 11.txt 2.txt 3.txt", sorted_as_text(), 1, """
+    5 slices, 50 px tall. No suspect joins. Some slices fit better elsewhere.
+    Not judged, at blank space: joins 1, 3.
+
+    Better fits that don't settle an order
+      2.txt fits just after 1.txt
+
+    The names' counting order fits about as well or better
+      1.txt
+      2.txt
+      3.txt
+      10.txt
+      11.txt
+    """)
+}
+
+test "names are counted inside a path, and suspect joins are still reported" with scenarios {
+  first = striped_panel(
+    [121, 303, 278, 66, 189, 309, 242, 320, 297, 33, 310, 6],
+    [7, 6, 5, 5, 7, 7, 7, 5, 5, 5, 7, 4],
+    36,
+  )
+
+  second = striped_panel(
+    [120, 155, 52, 202, 245, 79, 46, 34, 10, 205, 281, 148],
+    [4, 5, 6, 6, 5, 4, 6, 5, 4, 6, 6, 5],
+    12,
+  )
+
+  third = striped_panel(
+    [318, 130, 183, 353, 333, 271, 14, 238, 127, 332, 26, 80],
+    [4, 6, 7, 5, 7, 4, 5, 4, 5, 7, 6, 5],
+    12,
+  )
+
+  names = [1, 10, 11, 2, 20, 21, 3, 4, 5, 6].map(number => "ep7/p{number}.txt")
+  slices: List<List<Row>> = [
+    first[..11],
+    second[..11],
+    second[11..],
+    first[11..17],
+    third[..11],
+    third[11..17],
+    first[17..23],
+    first[23..29],
+    first[29..35],
+    first[35..],
+  ]
+
+  expect_named_report(names.join(" "), slices, 1, """
+    10 slices, 85 px tall. 1 suspect join. Some slices fit better elsewhere.
+    Not judged, at blank space: joins 1, 3, 4.
+
+    Join 6 at y=56, between ep7/p21.txt and ep7/p3.txt
+      break: at x=0-11, so a strip may be missing or out of order
+        the rows differ by 79.8 gray levels on average, against 5.8 nearby
+
+    Better fits that don't settle an order
+      ep7/p2.txt fits just after ep7/p1.txt
+      ep7/p3.txt fits just after ep7/p2.txt
+
+    The names' counting order fits about as well or better
+      ep7/p1.txt
+      ep7/p2.txt
+      ep7/p3.txt
+      ep7/p4.txt
+      ep7/p5.txt
+      ep7/p6.txt
+      ep7/p10.txt
+      ep7/p11.txt
+      ep7/p20.txt
+      ep7/p21.txt
+    """)
+}
+
+test "the episode that a shell scrambles passes as a folder" with scenarios {
+  with_tool(() => {
+    slices = sorted_as_text()
+    for at, number in [1, 10, 11, 2, 3] { write_slice("ep/{number}.txt", slices[at]) }
+    expect run_command("ep") == CommandResult {
+      stdout: "5 slices, 50 px tall. No suspect joins.\nNot judged, at blank space: join 3.\n",
+    }
+  })
+}
+
+const unbroken = striped_panel(
+  [293, 41, 248, 133, 18, 0, 74, 339, 300, 240, 191, 163],
+  [4, 6, 7, 5, 7, 4, 5, 6, 4, 7, 6, 4],
+  30,
+)
+
+test "an order that the names agree with is suggested" with scenarios {
+  slices: List<List<Row>> = [
+    unbroken[..11],
+    unbroken[23..29],
+    unbroken[29..],
+    unbroken[11..17],
+    unbroken[17..23],
+  ]
+  expect_named_report("1.txt 10.txt 11.txt 2.txt 3.txt", slices, 1, """
+    5 slices, 40 px tall. 1 suspect join. Some slices fit better elsewhere.
+    Not judged, at blank space: join 3.
+
+    Join 1 at y=11, between 1.txt and 10.txt
+      break: at x=0-11, so a strip may be missing or out of order
+        the rows differ by 60.6 gray levels on average, against 5.4 nearby
+
+    Suggested moves
+      move 2.txt, 3.txt to just after 1.txt
+
+    Likely order (as uploaded, wherever the artwork doesn't say)
+      1.txt
+      2.txt
+      3.txt
+      10.txt
+      11.txt
+    """)
+}
+
+test "an order that fits clearly better than the names' is suggested" with scenarios {
+  slices: List<List<Row>> = [
+    unbroken[..11],
+    unbroken[23..29],
+    unbroken[29..],
+    unbroken[17..23],
+    unbroken[11..17],
+  ]
+  expect_named_report("1.txt 10.txt 11.txt 2.txt 3.txt", slices, 1, """
+    5 slices, 40 px tall. 2 suspect joins. Some slices fit better elsewhere.
+    Not judged, at blank space: join 3.
+
+    Join 1 at y=11, between 1.txt and 10.txt
+      break: at x=0-11, so a strip may be missing or out of order
+        the rows differ by 60.6 gray levels on average, against 5.4 nearby
+
+    Join 4 at y=34, between 2.txt and 3.txt
+      break: at x=0-11, so a strip may be missing or out of order
+        the rows differ by 54.1 gray levels on average, against 5.4 nearby
+
+    Suggested moves
+      move 3.txt to just after 1.txt
+      move 2.txt to just after 3.txt
+
+    Likely order (as uploaded, wherever the artwork doesn't say)
+      1.txt
+      3.txt
+      2.txt
+      10.txt
+      11.txt
+    """)
+}
+
+test "names that only repeat the upload's order don't hold up a move" with scenarios {
+  expect_named_report("a.txt b.txt c.txt d.txt e.txt", sorted_as_text(), 1, """
+    5 slices, 50 px tall. No suspect joins. Some slices fit better elsewhere.
+    Not judged, at blank space: joins 1, 3.
+
+    Suggested moves
+      move a.txt to just after c.txt
+
+    Likely order (as uploaded, wherever the artwork doesn't say)
+      b.txt
+      c.txt
+      a.txt
+      d.txt
+      e.txt
+    """)
+}
+
+test "the names' order isn't given if no order would have been suggested" with scenarios {
+  slices: List<List<Row>> = [
+    opening[..11],
+    ending[..11] + ending[17..],
+    opening[11..17] + opening[23..],
+  ]
+  expect_named_report("1.txt 10.txt 2.txt", slices, 1, """
+    3 slices, 38 px tall. No suspect joins. Some slices fit better elsewhere.
+    Not judged, at blank space: joins 1, 2.
+
+    Better fits that don't settle an order
+      2.txt fits just after 1.txt
+    """)
 }
