@@ -1,11 +1,15 @@
 // Inspects a whole episode.
+import printf
 import ./evidence
+import ./file_names { counting_order }
 import ./grid { Grid }
 import ./order { Advice, advise }
 import ./repeats { is_distinctive }
 import ./seam { Seam, examine }
 
 pub data Slice { name: Text, grid: Grid }
+
+pub fn Slice.printed_name(self) -> Text { printf.replace_control_chars(@name) }
 
 // Join i is between slices i and i + 1. y is the first row below it, in the whole picture.
 pub data Join { y: Int, seam: Seam }
@@ -36,7 +40,10 @@ pub fn inspect(slices: [Slice]) -> Findings {
     height: slices.sum(slice => slice.grid.height()),
     joins: inspect_joins(slices),
     duplicates: find_duplicates(slices),
-    advice: advise(evidence.gather(slices.map(slice => slice.grid.rows[..]))),
+    advice: advise(
+      evidence.gather(slices.map(slice => slice.grid.rows[..])),
+      counting_order(slices.map(slice => slice.printed_name())),
+    ),
   }
 }
 

@@ -33,3 +33,18 @@ test "a well-numbered episode never gets a wrong order" (seed: u16, scramble: Sc
     expect plan.order.map(slice => upload[slice].name) == episode.map(slice => slice.name)
   }
 }
+
+test "names are counted as they're printed" {
+  // The control characters all print alike, so the numbers behind them decide.
+  first = flat(255, 5) + artwork(1, 18) + flat(255, 5)
+  last = flat(255, 5) + artwork(2, 12) + flat(255, 5)
+  upload = [
+    Slice { name: "\t1", grid: Grid { rows: first[..11] } },
+    Slice { name: "\t10", grid: Grid { rows: last[..11] } },
+    Slice { name: "\t11", grid: Grid { rows: last[11..] } },
+    Slice { name: "\n2", grid: Grid { rows: first[11..17] } },
+    Slice { name: "\n3", grid: Grid { rows: first[17..] } },
+  ]
+
+  expect inspect(upload).advice.rival == [0, 3, 4, 1, 2]
+}

@@ -1,19 +1,52 @@
 // Works out a likely order.
 //
 // Nothing in the pixels says which chain comes before which, so chains stay as close as they can to
-// the upload. Where that leaves a choice, the slices are left alone.
-import ./evidence { Chain, Evidence }
-import ./plan { Move, Plan, is_sound }
+// the upload. Where that leaves a choice, the slices are left alone. So they are if their names
+// give another order that fits about as well, since the upload may then be the wrong thing to go
+// by.
+import ./evidence { Chain, Evidence, margin }
+import ./plan { Move, Plan, is_sound, score }
 
 // The artwork of `upper` goes on in `lower`.
 pub data Link { upper: Size, lower: Size }
 
-// `unsettled` has the links that the plan leaves apart.
-pub data Advice { plan: Plan?, unsettled: List<Link> }
+// `unsettled` has the links that the plan leaves apart. `rival` is the names' counting order, if
+// that's why there's no plan.
+pub data Advice { plan: Plan?, unsettled: List<Link>, rival: List<Size>? = none }
 
 pub fn Advice.is_empty(self) -> Bool { @plan is none and @unsettled.is_empty() }
 
-pub fn advise(evidence: Evidence) -> Advice {
+// `by_name` has all the slices, in the counting order of their names.
+pub fn advise(evidence: Evidence, by_name: [Size]) -> Advice {
+  claim if result.plan is some(plan) { is_sound(evidence, plan) }
+
+  // A suggested order is the names' own or clearly beats it, unless they only repeat the upload.
+  claim if result.plan is some(plan) {
+    by_name == plan.order
+      or by_name == range_list(0, evidence.strengths.size)
+      or score(evidence, by_name) + margin <= score(evidence, plan.order)
+  }
+
+  // Names never cause a move, or block an order that's their own or clearly beats it.
+  claim result.plan is none or result.plan == advise_by_artwork(evidence).plan
+  claim if advise_by_artwork(evidence).plan is some(plan) {
+    is_unopposed = by_name == plan.order
+      or by_name == range_list(0, evidence.strengths.size)
+      or score(evidence, by_name) + margin <= score(evidence, plan.order)
+    if is_unopposed { result.plan == plan }
+  }
+
+  advice = advise_by_artwork(evidence)
+  is_as_uploaded = by_name == Plan.as_uploaded(evidence.slice_count()).order
+  if advice.plan is some(plan) and not is_as_uploaded and plan.has_rival_in(evidence, by_name) {
+    unsettled = sections(evidence.chains()).flat_map(chains => links_apart(chains))
+    return Advice { plan: none, unsettled, rival: copy by_name }
+  }
+
+  advice
+}
+
+fn advise_by_artwork(evidence: Evidence) -> Advice {
   claim if result.plan is some(plan) { is_sound(evidence, plan) }
 
   var accepted: Plan? = none, unsettled = List<Link>()
@@ -24,7 +57,7 @@ pub fn advise(evidence: Evidence) -> Advice {
     if proposal is some(plan) and plan != so_far and plan.is_justified(evidence) {
       accepted = plan
     } else {
-      unsettled.append(chains.flat_map(chain => links_apart(chain)))
+      unsettled.append(links_apart(chains))
     }
 
     start += chains.sum(chain => chain.size)
@@ -112,7 +145,10 @@ fn with_section(take plan: Plan, start: Size, slices: [Size]) -> Plan {
   plan
 }
 
-fn links_apart(chain: [Size]) -> List<Link> {
-  links = List.filled_by(chain.size - 1, at => Link { upper: chain[at], lower: chain[at + 1] })
+fn links_apart(chains: [Chain]) -> List<Link> {
+  links = chains.flat_map(chain => {
+    List.filled_by(chain.size - 1, at => Link { upper: chain[at], lower: chain[at + 1] })
+  })
+
   links.filter(link => link.lower != link.upper + 1)
 }

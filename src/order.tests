@@ -3,7 +3,7 @@ import ./drawing { fitting }
 import ./fit { Strength }
 
 // Each letter is a slice, whose artwork goes on in the next letter of the alphabet.
-fn advice_for(upload: Str) -> Advice {
+fn evidence_for(upload: Str) -> Evidence {
   var pairs = List<(Size, Size, Strength)>()
   for upper, above in upload.bytes {
     for lower, below in upload.bytes {
@@ -11,7 +11,12 @@ fn advice_for(upload: Str) -> Advice {
     }
   }
 
-  advise(fitting(upload.size, pairs))
+  fitting(upload.size, pairs)
+}
+
+// The advice when the slices' names count up in the order of the upload.
+fn advice_for(upload: Str) -> Advice {
+  advise(evidence_for(upload), Plan.as_uploaded(upload.size).order)
 }
 
 fn likely(upload: Str) -> Text? {
@@ -55,7 +60,7 @@ test "doubt in one part doesn't hold up another" { expect likely("abxcdmonp") ==
 test "any evidence gives a whole order or none" (pairs: [(u8, u8, Strength)]) {
   cells: List<(Size, Size, Strength)> =
     pairs.map(((a, b, strength)) => (Size(a % 6), Size(b % 6), strength))
-  if advise(fitting(6, cells)).plan is some(plan) {
+  if advise(fitting(6, cells), [0, 1, 2, 3, 4, 5]).plan is some(plan) {
     expect plan.order.sorted() == [0, 1, 2, 3, 4, 5] and not plan.moves.is_empty()
   }
 }
@@ -78,4 +83,27 @@ test "making the moves one by one gives the likely order" (seed: u16) {
 
 test "a scrambled upload says nothing about which panel comes first" {
   expect likely("czabyx") is none
+}
+
+test "the names' order holds up a move unless it's worse by the margin" {
+  // Swapping slices 1 and 2 scores 120. The names' order scores 80, and whatever 0 does below 3.
+  swap: List<(Size, Size, Strength)> = [(0, 2, 40), (2, 1, 40), (1, 3, 40)]
+  expect advise(fitting(4, swap + [(3, 0, 25)]), [2, 1, 3, 0]).plan?.order == [0, 2, 1, 3]
+  expect advise(fitting(4, swap + [(3, 0, 26)]), [2, 1, 3, 0]).rival == [2, 1, 3, 0]
+  expect advise(fitting(4, swap + [(3, 0, 60)]), [2, 1, 3, 0]).rival == [2, 1, 3, 0]
+}
+
+test "a rival order holds up every part, and all their better fits are listed" {
+  expect advise(evidence_for("abxcdmonp"), [5, 7, 6, 8, 0, 1, 2, 3, 4]) == Advice {
+    plan: none,
+    unsettled: [(1, 3), (5, 7), (7, 6), (6, 8)].map(((upper, lower)) => Link { upper, lower }),
+    rival: [5, 7, 6, 8, 0, 1, 2, 3, 4],
+  }
+}
+
+test "names change nothing where the artwork suggests no order" (seed: u16) {
+  upload = each("abxy", "axyb")
+  var by_name = Plan.as_uploaded(4).order, rng = random.new(seed)
+  rng.shuffle(edit by_name)
+  expect advise(evidence_for(upload), by_name) == advice_for(upload)
 }

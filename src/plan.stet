@@ -19,7 +19,7 @@ spec fn strength(evidence: Evidence, upper: Int, lower: Int) -> Int {
 }
 
 // The strengths of all the joins in an order, added up.
-spec fn score(evidence: Evidence, order: [Size]) -> Int {
+pub spec fn score(evidence: Evidence, order: [Size]) -> Int {
   range_list(1, order.size).sum(at => strength(evidence, order[at - 1], order[at]))
 }
 
@@ -146,6 +146,11 @@ fn is_best_place(evidence: Evidence, order: [Size], start: Size, end: Size) -> B
   every to in 0..=rest.size {
     to == start or total(evidence, rest[..to] + order[start..end] + rest[to..]) + margin <= here
   }
+}
+
+// Whether another order's joins, added up, score about as well as the plan's, or better.
+pub fn Plan.has_rival_in(self, evidence: Evidence, other: [Size]) -> Bool {
+  other != @order and total(evidence, other) + margin > total(evidence, @order)
 }
 
 fn total(evidence: Evidence, order: [Size]) -> Int {

@@ -1,5 +1,4 @@
 // Puts the findings into words for the editor.
-import printf
 import ./episode { Findings, Join, Slice }
 import ./fit { Fit }
 import ./order { Link }
@@ -7,7 +6,7 @@ import ./plan { Move, Plan }
 import ./rows { level }
 
 pub fn write(slices: [Slice], findings: Findings) -> Text {
-  names = slices.map(slice => printf.replace_control_chars(slice.name))
+  names = slices.map(slice => slice.printed_name())
   var paragraphs: List<List<Text>> = [summary(names, findings)]
   for at, join in findings.joins {
     if join.is_suspect() { paragraphs.push(suspect_join(names, findings, at)) }
@@ -20,6 +19,7 @@ pub fn write(slices: [Slice], findings: Findings) -> Text {
   }
 
   if not advice.unsettled.is_empty() { paragraphs.push(unsettled(names, advice.unsettled)) }
+  if advice.rival is some(order) { paragraphs.push(rival_order(names, order)) }
 
   paragraphs.map(lines => lines.join("\n") + "\n").join("\n")
 }
@@ -134,6 +134,10 @@ fn unsettled(names: [Text], links: [Link]) -> List<Text> {
     "Better fits that don't settle an order",
     links.map(link => "{names[link.lower]} fits just after {names[link.upper]}"),
   )
+}
+
+fn rival_order(names: [Text], order: [Size]) -> List<Text> {
+  headed("The names' counting order fits about as well or better", order.map(slice => names[slice]))
 }
 
 fn headed(heading: Str, items: [Text]) -> List<Text> {
