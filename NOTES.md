@@ -7,6 +7,9 @@
   exactly at a cut. So a strip that's missing beside blank space isn't found.
 - **Do identical rows always count as an overlap?** Taken as no. Blank space, upright lines and
   regular patterns repeat across a correct cut too, so they alone aren't reported.
+- **Can the names' order hold up just one part of an episode?** Taken as no. Whole orders are
+  weighed, so if the names' order wins back in one part what it loses in another, no move is
+  suggested in either.
 
 ## Rules that must always hold
 1. Blank space between panels is never evidence for or against an order.
@@ -16,6 +19,9 @@
 5. A suggested order has every slice exactly once.
 6. A reported pixel position is where the join really is in the tall picture.
 7. A file that can't be read in full is refused, and never checked as if it were whole.
+8. No order is suggested if a different counting order of the names, other than the upload, fits
+   about as well or better.
+9. Names alone never cause a move, or block one that fits clearly better than their order.
 
 ## Other rules that a user would notice
 - A row is blank if its grays are within 8 levels of each other, in any shade. The outer 1/200 of the
@@ -38,5 +44,8 @@
 - Across blank space, the order is the one that moves the fewest slices that the search can find. If
   that's a tie, or half of the slices involved would move, they're left alone, and their better fits
   are listed.
+- An order fits clearly better than the names' if its joins, added up, score at least 15 more.
+- Counting order goes by the whole name as it's printed, folders included. Case and leading zeros
+  only break ties, and equal names stay as uploaded.
 - Suggested moves are to be made in the order that they're listed.
 - In a folder, hidden files and files with other endings are passed over.

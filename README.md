@@ -65,6 +65,12 @@ found. The report names those joins. Screentone, grain and very sparse line art 
 small shift, and a correct cut along a drawn edge can look like a break. Two patches of the same
 screentone can, rarely, pass for neighbors. NOTES.md has the exact rules.
 
+Before an order is suggested, it's weighed against the counting order of the slices' names, since
+`seams *.txt` lists them as 1, 10, 11, 2, 3. If the names' order differs from both that order and
+the upload, and fits about as well or better, there are no moves and no likely order. The report
+lists every better fit, and ends with the names' order. Where neither the artwork nor the names
+tell, whole panels can still come out in the wrong order, and a second check will pass them.
+
 ## What's proved and what's tested
 
 Proved:
@@ -74,6 +80,10 @@ Proved:
   order, unless artwork is repeated across it. A break counts for nothing either, so nothing is
   gained by hiding one behind blank space.
 - Every join's y is the total height of the slices above it.
+- A suggested order scores clearly higher than the names' counting order, unless the names' order is
+  that same order or the upload. Sorting the names is only tested.
+- Names never cause a move. The order that the artwork alone gives is still suggested if it scores
+  clearly higher than theirs, or if theirs is that same order or the upload.
 
 Checked on every run, by a check that's proved to enforce these rules. An order that fails it isn't
 suggested:
