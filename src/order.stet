@@ -1,9 +1,8 @@
 // Works out a likely order.
 //
 // Nothing in the pixels says which chain comes before which, so chains stay as close as they can to
-// the upload. Where that leaves a choice, the slices are left alone. So they are if their names
-// give another order that fits about as well, since the upload may then be the wrong thing to go
-// by.
+// the upload. Where that leaves a choice, the slices are left alone. The same goes if their names
+// give another order that fits about as well, since the upload itself may be scrambled.
 import ./evidence { Chain, Evidence, margin }
 import ./plan { Move, Plan, is_sound, score }
 
