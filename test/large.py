@@ -1,5 +1,6 @@
 #!/usr/bin/env python3
 """Runs the built program, $PROGRAM, on episodes of full size. It starts in an empty folder."""
+import glob
 import os
 import random
 import subprocess
@@ -18,12 +19,13 @@ def artwork(height):
     ]
 
 
-def report_on(folder, slices):
+def report_on(folder, slices, sorted_as_text=False):
     os.mkdir(folder)
     for number, rows in enumerate(slices, 1):
         with open(f"{folder}/{number}.pgm", "wb") as file:
             file.write(b"P5 %d %d 255\n" % (WIDTH, len(rows)) + b"".join(rows))
-    run = subprocess.run([os.environ["PROGRAM"], folder], capture_output=True, text=True)
+    operands = sorted(glob.glob(f"{folder}/*.pgm")) if sorted_as_text else [folder]
+    run = subprocess.run([os.environ["PROGRAM"], *operands], capture_output=True, text=True)
     assert run.returncode == 1, run
     return run.stdout
 
@@ -36,6 +38,15 @@ report = report_on("long", slices)
 assert report.startswith("100 slices, 128037 px tall. 4 suspect joins."), report
 assert "overlap: 37 identical rows, at y=12800-12836 and again at y=12837-12873" in report, report
 assert "Suggested moves\n  move long/71.pgm to just after long/30.pgm\n\n" in report, report
+
+# A sound episode as a shell lists it, with gutters after slices 10, 99 and 100.
+slices = [art[top : top + 1280] for top in range(0, len(art), 1280)]
+for number in (10, 99, 100):
+    slices[number - 1] += [b"\xff" * WIDTH] * 40
+report = report_on("shell", slices, sorted_as_text=True)
+counted = "".join(f"  shell/{number}.pgm\n" for number in range(1, 101))
+assert report.endswith(f"counting order fits about as well or better\n{counted}"), report
+assert "Suggested moves" not in report and "Likely order" not in report, report
 
 # Very long gutters are the worst case for finding an overlap.
 gutter = [b"\xff" * WIDTH] * 15000
