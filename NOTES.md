@@ -14,7 +14,8 @@
 ## Rules that must always hold
 1. Blank space between panels is never evidence for or against an order.
 2. A reported overlap gives the exact number of identical rows.
-3. Moving a slice is suggested only when it improves the joins.
+3. Moving a slice is suggested only when it improves the joins. A gain in one part of an episode
+   never pays for a loss in another.
 4. Moving a slice is suggested only when no other position fits about as well.
 5. A suggested order has every slice exactly once.
 6. A reported pixel position is where the join really is in the tall picture.

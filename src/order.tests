@@ -57,6 +57,17 @@ test "nothing moves to a place that has a twin" { expect likely("cabxab") is non
 
 test "doubt in one part doesn't hold up another" { expect likely("abxcdmonp") == "abxcdmnop" }
 
+test "a gain in one part doesn't pay for a loss or a tie in another" {
+  // Reversing slices 4 to 6 scores 140, where the upload has 120 and whatever 6 does below 5.
+  gain: List<(Size, Size, Strength)> = [(0, 2, 90), (2, 1, 90), (1, 3, 90)]
+  pairs = gain + [(6, 5, 100), (5, 4, 40), (4, 5, 60), (6, 7, 60)]
+  expect advise_by_artwork(fitting(8, pairs + [(5, 6, 19)])).plan?.order == [0, 2, 1, 3, 6, 5, 4, 7]
+
+  advice = advise_by_artwork(fitting(8, pairs + [(5, 6, each(20, 25))]))
+  expect advice.plan?.order == [0, 2, 1, 3, 4, 5, 6, 7]
+  expect advice.unsettled == [Link { upper: 6, lower: 5 }, Link { upper: 5, lower: 4 }]
+}
+
 test "any evidence gives a whole order or none" (pairs: [(u8, u8, Strength)]) {
   cells: List<(Size, Size, Strength)> =
     pairs.map(((a, b, strength)) => (Size(a % 6), Size(b % 6), strength))

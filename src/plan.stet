@@ -50,12 +50,47 @@ spec fn lists_every_move(plan: Plan) -> Bool {
   }
 }
 
+// No slice crosses the join above position `at`.
+spec fn is_uncrossed(order: [Size], at: Int) -> Bool {
+  every above in 0..at { order[above] < at }
+}
+
+// A part is a stretch whose slices only trade places with each other, so the editor could leave it
+// as uploaded and still rearrange the rest. It begins and ends with a slice that changes position.
+spec fn is_part(order: [Size], start: Int, end: Int) -> Bool {
+  order[start] != start
+    and is_uncrossed(order, start)
+    and order[end - 1] != end - 1
+    and is_uncrossed(order, end)
+}
+
+// What an order would score with the positions `start..end` left as uploaded.
+spec fn score_without(evidence: Evidence, order: [Size], start: Int, end: Int) -> Int {
+  range_list(1, order.size).sum(at => {
+    upper = if start < at <= end { at - 1 } else { order[at - 1] }
+    lower = if start <= at < end { at } else { order[at] }
+    strength(evidence, upper, lower)
+  })
+}
+
+// A gain in one part can't pay for a loss in another.
+spec fn every_part_gains(evidence: Evidence, order: [Size]) -> Bool {
+  every start in 0..order.size {
+    every end in start + 1..=order.size {
+      if is_part(order, start, end) {
+        score_without(evidence, order, start, end) < score(evidence, order)
+      }
+    }
+  }
+}
+
 pub spec fn is_sound(evidence: Evidence, plan: Plan) -> Bool {
   count = evidence.strengths.size
   uploaded_score = range_list(1, count).sum(slice => strength(evidence, slice - 1, slice))
   plan.order.size == count
     and (every slice in 0..count { plan.order.count(each => each == slice) == 1 })
     and score(evidence, plan.order) > uploaded_score
+    and every_part_gains(evidence, plan.order)
     and lists_every_move(plan)
     and every move in plan.moves { is_sound_move(evidence, plan.order, move) }
 }
@@ -114,8 +149,34 @@ pub fn Plan.is_justified(self, evidence: Evidence) -> Bool {
   @order.size == count
     and (every slice in 0..count { @order.count(each => each == slice) == 1 })
     and total(evidence, @order) > total(evidence, Plan.as_uploaded(count).order)
+    and gains_in_every_part(evidence, @order)
     and @leaves_the_rest_in_order()
     and @moves.all(move => is_clear_move(evidence, @order, move))
+}
+
+fn gains_in_every_part(evidence: Evidence, order: [Size]) -> Bool {
+  claim result == every_part_gains(evidence, order)
+
+  whole = total(evidence, order)
+  every start in 0..order.size {
+    order[start] == start or is_crossed(order, start) or every end in start + 1..=order.size {
+      order[end - 1] == end - 1
+        or is_crossed(order, end)
+        or total_without(evidence, order, start, end) < whole
+    }
+  }
+}
+
+fn is_crossed(order: [Size], at: Size) -> Bool {
+  claim result == not is_uncrossed(order, at)
+
+  order[..at].any(slice => slice >= at)
+}
+
+fn total_without(evidence: Evidence, order: [Size], start: Size, end: Size) -> Int {
+  claim result == score_without(evidence, order, start, end)
+
+  total(evidence, List.filled_by(order.size, at => if start <= at < end { at } else { order[at] }))
 }
 
 fn Plan.leaves_the_rest_in_order(self) -> Bool {
