@@ -17,7 +17,7 @@
 3. Moving a slice is suggested only when it improves the joins. A gain in one part of an episode
    never pays for a loss in another.
 4. Moving a slice is suggested only when no other position fits about as well.
-5. A suggested order has every slice exactly once.
+5. A suggested order has every slice exactly once, and making the listed moves in turn gives it.
 6. A reported pixel position is where the join really is in the tall picture.
 7. A file that can't be read in full is refused, and never checked as if it were whole.
 8. No order is suggested if a different counting order of the names, other than the upload, fits
@@ -48,5 +48,4 @@
 - An order fits clearly better than the names' if its joins, added up, score at least 15 more.
 - Counting order goes by the whole name as it's printed, folders included. Case and leading zeros
   only break ties, and equal names stay as uploaded.
-- Suggested moves are to be made in the order that they're listed.
 - In a folder, hidden files and files with other endings are passed over.

@@ -50,6 +50,21 @@ spec fn lists_every_move(plan: Plan) -> Bool {
   }
 }
 
+// The editor takes a move's slices out, and puts them at the top or just after the slice it names.
+spec fn after_move(slices: [Size], order: [Size], move: Move) -> [Size] {
+  if not (move.start < move.end <= order.size) { return slices }
+  moved = order[move.start..move.end]
+  rest = slices.filter(slice => not moved.has(slice))
+  if move.start == 0 { return moved + rest }
+  named = rest.find(order[move.start - 1]) else return slices
+  rest[..named + 1] + moved + rest[named + 1..]
+}
+
+spec fn after_moves(slices: [Size], order: [Size], moves: [Move]) -> [Size] {
+  last = moves.last() else return slices
+  after_move(after_moves(slices, order, moves[..moves.size - 1]), order, last)
+}
+
 // No slice crosses the join above position `at`.
 spec fn is_uncrossed(order: [Size], at: Int) -> Bool {
   every above in 0..at { order[above] < at }
@@ -92,7 +107,8 @@ pub spec fn is_sound(evidence: Evidence, plan: Plan) -> Bool {
     and score(evidence, plan.order) > uploaded_score
     and every_part_gains(evidence, plan.order)
     and lists_every_move(plan)
-    and every move in plan.moves { is_sound_move(evidence, plan.order, move) }
+    and (every move in plan.moves { is_sound_move(evidence, plan.order, move) })
+    and after_moves(Plan.as_uploaded(count).order, plan.order, plan.moves) == plan.order
 }
 
 // The editor is never told to move a slice that fits neither of its new neighbors, such as one that
@@ -152,6 +168,24 @@ pub fn Plan.is_justified(self, evidence: Evidence) -> Bool {
     and gains_in_every_part(evidence, @order)
     and @leaves_the_rest_in_order()
     and @moves.all(move => is_clear_move(evidence, @order, move))
+    and @make_moves(Plan.as_uploaded(count).order) == @order
+}
+
+fn Plan.make_moves(self, upload: [Size]) -> List<Size> {
+  proved require every move in @moves { move.start < move.end <= @order.size }
+  claim result == after_moves(upload, @order, @moves)
+
+  var slices = copy upload
+  for done, move in @moves {
+    invariant slices == after_moves(upload, @order, @moves[..done])
+
+    moved = @order[move.start..move.end]
+    rest = slices.filter(slice => not moved.has(slice))
+    at = if move.start == 0 { 0 } else { (rest.find(@order[move.start - 1]) else continue) + 1 }
+    slices = rest[..at] + moved + rest[at..]
+  }
+
+  slices
 }
 
 fn gains_in_every_part(evidence: Evidence, order: [Size]) -> Bool {

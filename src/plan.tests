@@ -27,3 +27,12 @@ test "a slice that fits nowhere can't ride along with one that does" {
   expect plan.is_justified(fitting(4, [(0, 2, 80), (2, 3, 80)]))
   expect not plan.is_justified(fitting(4, [(0, 2, 80)]))
 }
+
+test "moves have to be listed in an order that works" {
+  evidence = fitting(5, [(0, 4, 80), (4, 3, 80), (3, 1, 80), (1, 2, 80)])
+  (first, second) = (Move { start: 1, end: 2 }, Move { start: 2, end: 3 })
+  expect Plan { order: [0, 4, 3, 1, 2], moves: [first, second] }.is_justified(evidence)
+
+  // Slice 3 would go after slice 4, and then be left behind by it.
+  expect not Plan { order: [0, 4, 3, 1, 2], moves: [second, first] }.is_justified(evidence)
+}
