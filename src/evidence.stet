@@ -39,8 +39,26 @@ fn strength_between(upper: [Row], lower: [Row]) -> Strength {
 
 pub fn Evidence.slice_count(self) -> Size { @strengths.size }
 
-// Whether two slices fit each other well, and clearly better than either fits any other.
+pub spec fn strength(evidence: Evidence, upper: Int, lower: Int) -> Int {
+  if evidence.strengths.get(upper) is some(row) and row.get(lower) is some(found) {
+    found
+  } else {
+    0
+  }
+}
+
+// Two slices fit each other well, and clearly better than either fits any other.
+pub spec fn fit_best(evidence: Evidence, upper: Int, lower: Int) -> Bool {
+  own = strength(evidence, upper, lower)
+  own >= convincing and every other in 0..evidence.strengths.size {
+    (other == lower or strength(evidence, upper, other) + margin <= own)
+      and (other == upper or strength(evidence, other, lower) + margin <= own)
+  }
+}
+
 fn Evidence.is_clear_match(self, upper: Size, lower: Size) -> Bool {
+  claim result == fit_best(self, upper, lower)
+
   rival_limit = @strengths[upper][lower] - margin
   @strengths[upper][lower] >= convincing and every other in 0..@slice_count() {
     (other == lower or @strengths[upper][other] <= rival_limit)
@@ -50,9 +68,13 @@ fn Evidence.is_clear_match(self, upper: Size, lower: Size) -> Bool {
 
 // The slice that follows each one: its clear match, or else the next in the upload if that fits.
 fn Evidence.followers(self) -> List<Size?> {
+  claim every upper, follower in result {
+    if follower is some(lower) { lower == upper + 1 or fit_best(self, upper, lower) }
+  }
+
   var followers = List<Size?>()
   for upper, row in @strengths {
-    best = row.find_max_by(strength => strength)
+    best = row.find_max_by(it => it)
     followers.push(if best is some(lower) and @is_clear_match(upper, lower) { lower } else { none })
   }
 
@@ -67,8 +89,17 @@ fn Evidence.followers(self) -> List<Size?> {
 // Slices that the artwork runs through, from top to bottom.
 pub type Chain = List<Size>
 
+// Only a clear match brings together slices that weren't uploaded together.
+pub spec fn is_well_linked(evidence: Evidence, chain: [Size]) -> Bool {
+  every at in 1..chain.size {
+    chain[at] == chain[at - 1] + 1 or fit_best(evidence, chain[at - 1], chain[at])
+  }
+}
+
 // Puts each slice in one chain. Artwork that loops begins at whichever slice was uploaded first.
 pub fn Evidence.chains(self) -> List<Chain> {
+  claim every chain in result { is_well_linked(self, chain) }
+
   followers = @followers()
   slices: List<Size> = List.filled_by(followers.size, slice => slice)
   heads = slices.filter(slice => not followers.has(slice))

@@ -3,11 +3,16 @@
 // Nothing in the pixels says which chain comes before which, so chains stay as close as they can to
 // the upload. Where that leaves a choice, the slices are left alone. The same goes if their names
 // give another order that fits about as well, since the upload itself may be scrambled.
-import ./evidence { Chain, Evidence, margin }
+import ./evidence { Chain, Evidence, fit_best, is_well_linked, margin }
 import ./plan { Move, Plan, is_sound, score }
 
 // The artwork of `upper` goes on in `lower`.
 pub data Link { upper: Size, lower: Size }
+
+// The two slices weren't uploaded together, and each fits the other clearly better than any third.
+pub spec fn is_better_fit(evidence: Evidence, link: Link) -> Bool {
+  link.lower != link.upper + 1 and fit_best(evidence, link.upper, link.lower)
+}
 
 // `unsettled` has the links that the plan leaves apart. `rival` is the names' counting order, if
 // that's why there's no plan.
@@ -18,6 +23,7 @@ pub fn Advice.is_empty(self) -> Bool { @plan is none and @unsettled.is_empty() }
 // `by_name` has all the slices, in the counting order of their names.
 pub fn advise(evidence: Evidence, by_name: [Size]) -> Advice {
   claim if result.plan is some(plan) { is_sound(evidence, plan) }
+  claim every link in result.unsettled { is_better_fit(evidence, link) }
 
   // A suggested order is the names' own or clearly beats it, unless they only repeat the upload.
   claim if result.plan is some(plan) {
@@ -35,6 +41,13 @@ pub fn advise(evidence: Evidence, by_name: [Size]) -> Advice {
     if is_unopposed { result.plan == plan }
   }
 
+  // The names' order is given exactly when it's why there's no plan.
+  claim if advise_by_artwork(evidence).plan is not none and result.plan is none {
+    result.rival is some(rival) and rival == by_name
+  } else {
+    result.rival is none
+  }
+
   advice = advise_by_artwork(evidence)
   is_as_uploaded = by_name == Plan.as_uploaded(evidence.slice_count()).order
   if advice.plan is some(plan) and not is_as_uploaded and plan.has_rival_in(evidence, by_name) {
@@ -47,6 +60,7 @@ pub fn advise(evidence: Evidence, by_name: [Size]) -> Advice {
 
 fn advise_by_artwork(evidence: Evidence) -> Advice {
   claim if result.plan is some(plan) { is_sound(evidence, plan) }
+  claim every link in result.unsettled { is_better_fit(evidence, link) }
 
   var accepted: Plan? = none, unsettled = List<Link>()
   var start: Size = 0
@@ -67,6 +81,10 @@ fn advise_by_artwork(evidence: Evidence) -> Advice {
 
 // Cuts the upload wherever no chain crosses, so that doubt in one part doesn't hold up another.
 fn sections(chains: [Chain]) -> List<List<Chain>> {
+  claim every section in result {
+    every chain in section { chains.has(chain) }
+  }
+
   var groups = List<List<Chain>>(), group = List<Chain>(), seen = 0, end = 0
   for chain in chains.sorted_by(chain => chain.min() else panic("a chain has a slice")) {
     group.push(chain)
@@ -145,6 +163,12 @@ fn with_section(take plan: Plan, start: Size, slices: [Size]) -> Plan {
 }
 
 fn links_apart(chains: [Chain]) -> List<Link> {
+  claim every link in result {
+    link.lower != link.upper + 1 and any chain in chains {
+      any at in 1..chain.size { link.upper == chain[at - 1] and link.lower == chain[at] }
+    }
+  }
+
   links = chains.flat_map(chain => {
     List.filled_by(chain.size - 1, at => Link { upper: chain[at], lower: chain[at + 1] })
   })

@@ -118,3 +118,40 @@ test "names change nothing where the artwork suggests no order" (seed: u16) {
   rng.shuffle(edit by_name)
   expect advise(evidence_for(upload), by_name) == advice_for(upload)
 }
+
+// A plain model of the slice, if any, that clearly fits best below `upper`.
+fn best_below(strengths: [List<Strength>], upper: Size) -> Size? {
+  for lower, own in strengths[upper] {
+    as_good_below = strengths[upper].count(other => other > own - 15)
+    as_good_above = strengths.count(row => row[lower] > own - 15)
+    if own >= 30 and as_good_below == 1 and as_good_above == 1 { return lower }
+  }
+
+  none
+}
+
+test "a better fit is listed exactly when the order leaves it apart" (seed: u16) {
+  var rng = random.new(seed), by_name = Plan.as_uploaded(8).order, reading = copy by_name
+  for _ in 0..20 {
+    // Artwork only goes on further down the true order, so it has no loops.
+    reading.sort()
+    for _ in 0..2 { reading.insert(rng.below(8), reading.remove(rng.below(8))) }
+    var evidence = fitting(8, [])
+    for _ in 0..10 {
+      at = rng.below(7)
+      below = if rng.chance(0.7) { at + 1 } else { rng.between(at + 1, 7) }
+      evidence.strengths[reading[at]][reading[below]] = rng.below(101)
+    }
+
+    if rng.chance(0.5) { rng.shuffle(edit by_name) } else { by_name = copy reading }
+    advice = advise(evidence, by_name)
+    order = (advice.plan else Plan.as_uploaded(8)).order
+    var apart = List<Link>()
+    for at, upper in order {
+      lower = best_below(evidence.strengths, upper) else continue
+      if order.get(at + 1) != lower { apart.push(Link { upper, lower }) }
+    }
+
+    expect advice.unsettled.sorted_by(link => link.upper) == apart.sorted_by(link => link.upper)
+  }
+}

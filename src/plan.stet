@@ -1,5 +1,5 @@
 // A suggested order, and the check that it has to pass before the editor sees it.
-import ./evidence { Evidence, margin }
+import ./evidence { Evidence, margin, strength }
 
 // Slices that move together. They end up at positions `start..end` of the new order.
 pub data Move { start: Size, end: Size }
@@ -8,14 +8,6 @@ pub data Plan { order: List<Size>, moves: List<Move> }
 
 pub fn Plan.as_uploaded(slice_count: Size) -> Plan {
   Plan { order: List.filled_by(slice_count, slice => slice), moves: [] }
-}
-
-spec fn strength(evidence: Evidence, upper: Int, lower: Int) -> Int {
-  if evidence.strengths.get(upper) is some(row) and row.get(lower) is some(found) {
-    found
-  } else {
-    0
-  }
 }
 
 // The strengths of all the joins in an order, added up.
