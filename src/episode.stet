@@ -4,6 +4,7 @@ import ./evidence
 import ./file_names { counting_order }
 import ./grid { Grid }
 import ./order { Advice, advise }
+import ./plan { is_sound }
 import ./repeats { is_distinctive }
 import ./seam { Seam, examine }
 
@@ -36,6 +37,16 @@ pub fn Findings.top_of(self, slice: Size) -> Int {
 }
 
 pub fn inspect(slices: [Slice]) -> Findings {
+  // The advice comes from these slices' pixels, and from their names as they're printed.
+  spec scores = evidence.gather(slices.map(slice => slice.grid.rows[..]))
+  spec by_name = counting_order(slices.map(slice => slice.printed_name()))
+  claim result.advice == advise(scores, by_name)
+  claim if result.advice.plan is some(plan) {
+    is_sound(scores, plan)
+      and plan.order.size == slices.size
+      and every slice in 0..slices.size { plan.order.count(each => each == slice) == 1 }
+  }
+
   Findings {
     height: slices.sum(slice => slice.grid.height()),
     joins: inspect_joins(slices),

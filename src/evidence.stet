@@ -16,14 +16,30 @@ pub data Evidence { strengths: List<List<Strength>> }
 pub fn gather(slices: [[Row]]) -> Evidence {
   require every slice in slices { slice.size > 0 }
 
-  // Blank space counts for nothing, as a break does. Only repeated artwork can link slices across
-  // it.
+  // Each pair scores what it would as a join, unless one is a copy of the other.
   claim result.strengths.size == slices.size
+  claim every row in result.strengths { row.size == slices.size }
   claim every a in 0..slices.size {
     every b in 0..slices.size {
-      fit = examine(slices[a], slices[b]).fit
-      is_only_blank = touches_blank_space(slices[a], slices[b]) and fit is not :overlap(_, _)
-      if is_only_blank or fit is :broken(_) { result.strengths[a][b] == 0 }
+      as_join = if slices[a] == slices[b] {
+        0
+      } else {
+        examine(slices[a], slices[b]).fit.strength()
+      }
+
+      result.strengths[a][b] == as_join
+    }
+  }
+
+  // Blank space counts for nothing, as a break does. Only repeated artwork can link slices across
+  // it.
+  claim every a in 0..slices.size {
+    every b in 0..slices.size {
+      if result.strengths[a][b] > 0 {
+        fit = examine(slices[a], slices[b]).fit
+        is_only_blank = touches_blank_space(slices[a], slices[b]) and fit is not :overlap(_, _)
+        not is_only_blank and fit is not :broken(_)
+      }
     }
   }
 
