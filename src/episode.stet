@@ -2,11 +2,11 @@
 import printf
 import ./evidence
 import ./file_names { counting_order }
-import ./grid { Grid }
+import ./grid { Grid, Row }
 import ./order { Advice, advise }
 import ./plan { is_sound }
 import ./repeats { is_distinctive }
-import ./seam { Seam, examine }
+import ./seam { Hairline, Seam, examine }
 
 pub data Slice { name: Text, grid: Grid }
 
@@ -36,7 +36,43 @@ pub fn Findings.top_of(self, slice: Size) -> Int {
   if slice == 0 { 0 } else { @joins[slice - 1].y }
 }
 
+// The episode as its readers see it.
+spec fn tall_picture(slices: [Slice]) -> [Row] { slices.flat_map(slice => slice.grid.rows) }
+
+spec fn shows_at(picture: [Row], y: Int, rows: [Row]) -> Bool {
+  0 <= y and y + rows.size <= picture.size and picture[y..y + rows.size] == rows
+}
+
+// The join's y, and the ranges that the report works out from it, point at the right rows.
+spec fn is_located(picture: [Row], upper: [Row], lower: [Row], join: Join) -> Bool {
+  Hairline { above, below } = join.seam.hairline
+  shows_at(picture, join.y - upper.size, upper)
+    and shows_at(picture, join.y, lower)
+    and shows_at(picture, join.y - above, upper.last_items(above))
+    and shows_at(picture, join.y, lower.first_items(below))
+    and if join.seam.fit is :overlap(count, _) {
+      lower.slice(below, below + count) is some(repeated)
+        and shows_at(picture, join.y - above - count, repeated)
+        and shows_at(picture, join.y + below, repeated)
+    } else {
+      true
+    }
+}
+
 pub fn inspect(slices: [Slice]) -> Findings {
+  // Every position is right for the tall picture.
+  spec picture = tall_picture(slices)
+  claim result.height == picture.size and result.joins.size == max(slices.size - 1, 0)
+  claim every at, slice in slices { shows_at(picture, result.top_of(at), slice.grid.rows) }
+  claim every at, join in result.joins {
+    (upper, lower) = (slices[at].grid.rows, slices[at + 1].grid.rows)
+    join.seam == examine(upper, lower) and is_located(picture, upper, lower, join)
+  }
+
+  claim every pair in result.duplicates {
+    pair.first < pair.again < slices.size and slices[pair.first].grid == slices[pair.again].grid
+  }
+
   // The advice comes from these slices' pixels, and from their names as they're printed.
   spec scores = evidence.gather(slices.map(slice => slice.grid.rows[..]))
   spec by_name = counting_order(slices.map(slice => slice.printed_name()))
@@ -45,6 +81,12 @@ pub fn inspect(slices: [Slice]) -> Findings {
     is_sound(scores, plan)
       and plan.order.size == slices.size
       and every slice in 0..slices.size { plan.order.count(each => each == slice) == 1 }
+  }
+
+  prove every at, slice in slices {
+    shows_at(picture, slices[..at].sum(each => each.grid.rows.size), slice.grid.rows)
+  } by {
+    slice_is_below_the_earlier_ones(slices, at)
   }
 
   Findings {
@@ -58,11 +100,26 @@ pub fn inspect(slices: [Slice]) -> Findings {
   }
 }
 
+proof fn slice_is_below_the_earlier_ones(slices: [Slice], at: Int) {
+  require 0 <= at < slices.size
+
+  spec top = slices[..at].sum(slice => slice.grid.rows.size)
+  claim shows_at(tall_picture(slices), top, slices[at].grid.rows)
+
+  prove tall_picture(slices[..at]).size == top
+  prove tall_picture(slices)
+    == tall_picture(slices[..at]) + slices[at].grid.rows + tall_picture(slices[at + 1..])
+}
+
 fn inspect_joins(slices: [Slice]) -> List<Join> {
   // Every join is there, below all the rows of the slices that come before it.
   claim result.size == max(slices.size - 1, 0)
   claim every at in 0..result.size {
     result[at].y == slices[..at + 1].sum(slice => slice.grid.rows.size)
+  }
+
+  claim every at, join in result {
+    join.seam == examine(slices[at].grid.rows, slices[at + 1].grid.rows)
   }
 
   var joins = List<Join>(), y = 0

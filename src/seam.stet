@@ -24,6 +24,7 @@ pub spec fn touches_blank_space(upper: [Row], lower: [Row]) -> Bool {
 
 pub fn examine(upper: [Row], lower: [Row]) -> Seam {
   require upper.size > 0, lower.size > 0
+  claim result.hairline.above < upper.size and result.hairline.below < lower.size
   claim if result.fit is :overlap(count, _) {
     is_exact_overlap(
       upper[..upper.size - result.hairline.above],
