@@ -41,6 +41,14 @@ fn read_operand(file: cli.File) -> List<Slice> {
 }
 
 fn run(options: Options) -> u8 {
+  // What's printed is the report on the slices that were inspected, and the exit code agrees.
+  claim if succeeds {
+    any episode.inspect(inspected) returned found {
+      io.printed() == report.write(inspected, found).bytes
+        and result == if found.is_clean() { 0 } else { 1 }
+    }
+  }
+
   slices = options.slices.flat_map(file => read_operand(file)) catch io.Error(e) {
     fail Trouble { message: e.unquoted() }
   }

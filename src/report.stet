@@ -6,7 +6,39 @@ import ./plan { Move, Plan }
 import ./rows { level }
 
 pub fn write(slices: [Slice], findings: Findings) -> Text {
+  claim every lines in contents(slices.map(slice => slice.printed_name()), findings) {
+    result.bytes.contains(lines.join("\n") + "\n")
+  }
+
   names = slices.map(slice => slice.printed_name())
+  paragraphs = contents(names, findings).map(lines => lines.join("\n") + "\n")
+  prove every at, paragraph in paragraphs { paragraphs.join("\n").contains(paragraph) } by {
+    joining_keeps(paragraphs, at)
+  }
+
+  paragraphs.join("\n")
+}
+
+proof fn joining_keeps(texts: [Text], at: Int) {
+  require 0 <= at < texts.size
+  claim appears_at(texts.join("\n"), texts[at], texts[..at].sum(text => text.size + 1))
+}
+
+fn contents(names: [Text], findings: Findings) -> List<List<Text>> {
+  // No finding is left out.
+  claim every at, join in findings.joins {
+    if join.is_suspect() { result.has(suspect_join(names, findings, at)) }
+  }
+
+  claim findings.duplicates.is_empty() or result.has(repeated_slices(names, findings))
+  claim if findings.advice.plan is some(plan) {
+    result.has(moves(names, plan)) and result.has(likely_order(names, plan))
+  }
+
+  claim findings.advice.unsettled.is_empty()
+    or result.has(unsettled(names, findings.advice.unsettled))
+  claim if findings.advice.rival is some(order) { result.has(rival_order(names, order)) }
+
   var paragraphs: List<List<Text>> = [summary(names, findings)]
   for at, join in findings.joins {
     if join.is_suspect() { paragraphs.push(suspect_join(names, findings, at)) }
@@ -21,7 +53,7 @@ pub fn write(slices: [Slice], findings: Findings) -> Text {
   if not advice.unsettled.is_empty() { paragraphs.push(unsettled(names, advice.unsettled)) }
   if advice.rival is some(order) { paragraphs.push(rival_order(names, order)) }
 
-  paragraphs.map(lines => lines.join("\n") + "\n").join("\n")
+  paragraphs
 }
 
 fn summary(names: [Text], findings: Findings) -> List<Text> {
@@ -57,7 +89,36 @@ fn joins_with(joins: [Join], wanted: Fit) -> Text? {
   "{if numbers.size == 1 { "join" } else { "joins" }} {numbers.join(", ")}"
 }
 
+// How the report names `count` rows, from `y` down.
+spec fn rows_from(y: Int, count: Int) -> [u8] {
+  if count == 1 { "y={y}".bytes } else { "y={y}-{y + count - 1}".bytes }
+}
+
 fn suspect_join(names: [Text], findings: Findings, at: Size) -> List<Text> {
+  // These are the ranges that `episode.inspect` proves to hold the hairline and the repeated rows.
+  spec y = findings.joins[at].y
+  spec thin = findings.joins[at].seam.hairline
+  claim result[0] == "Join {at + 1} at y={y}, between {names[at]} and {names[at + 1]}"
+  claim thin.above == 0 or any line in result {
+    line.bytes
+      == "  hairline: {thin.above} px at the bottom of {names[at]}, at ".bytes
+        + rows_from(y - thin.above, thin.above)
+  }
+
+  claim thin.below == 0 or any line in result {
+    line.bytes
+      == "  hairline: {thin.below} px at the top of {names[at + 1]}, at ".bytes
+        + rows_from(y, thin.below)
+  }
+
+  claim if findings.joins[at].seam.fit is :overlap(count, _) {
+    result[result.size - 1].bytes
+      == "  overlap: {count} identical {if count == 1 { "row" } else { "rows" }}, at ".bytes
+        + rows_from(y - thin.above - count, count)
+        + " and again at ".bytes
+        + rows_from(y + thin.below, count)
+  }
+
   join = findings.joins[at]
   upper = names[at]
   lower = names[at + 1]
@@ -104,6 +165,13 @@ fn suspect_join(names: [Text], findings: Findings, at: Size) -> List<Text> {
 }
 
 fn repeated_slices(names: [Text], findings: Findings) -> List<Text> {
+  claim result.size == 1 + findings.duplicates.size
+  claim every at, pair in findings.duplicates {
+    result[at + 1]
+      == "  {names[pair.again]} at y={findings.top_of(pair.again)} is identical to "
+        + "{names[pair.first]} at y={findings.top_of(pair.first)}"
+  }
+
   headed("Repeated slices", findings.duplicates.map(pair => {
     again = "{names[pair.again]} at y={findings.top_of(pair.again)}"
     "{again} is identical to {names[pair.first]} at y={findings.top_of(pair.first)}"
@@ -111,6 +179,17 @@ fn repeated_slices(names: [Text], findings: Findings) -> List<Text> {
 }
 
 fn moves(names: [Text], plan: Plan) -> List<Text> {
+  // These are the steps that `plan.is_sound` says lead to the likely order.
+  claim result.size == 1 + plan.moves.size
+  claim every at, move in plan.moves {
+    moved = plan.order[move.start..move.end].map(slice => names[slice]).join(", ")
+    if move.start == 0 {
+      result[at + 1] == "  move {moved} to the top"
+    } else {
+      result[at + 1] == "  move {moved} to just after {names[plan.order[move.start - 1]]}"
+    }
+  }
+
   ordered = plan.order.map(slice => names[slice])
   headed("Suggested moves", plan.moves.map(move => describe_move(ordered, move)))
 }
@@ -123,6 +202,8 @@ fn describe_move(ordered: [Text], move: Move) -> Text {
 }
 
 fn likely_order(names: [Text], plan: Plan) -> List<Text> {
+  claim result[1..] == plan.order.map(slice => "  {names[slice]}")
+
   headed(
     "Likely order (as uploaded, wherever the artwork doesn't say)",
     plan.order.map(slice => names[slice]),
@@ -130,6 +211,9 @@ fn likely_order(names: [Text], plan: Plan) -> List<Text> {
 }
 
 fn unsettled(names: [Text], links: [Link]) -> List<Text> {
+  claim result[1..]
+    == links.map(link => "  {names[link.lower]} fits just after {names[link.upper]}")
+
   headed(
     "Better fits that don't settle an order",
     links.map(link => "{names[link.lower]} fits just after {names[link.upper]}"),
@@ -137,6 +221,8 @@ fn unsettled(names: [Text], links: [Link]) -> List<Text> {
 }
 
 fn rival_order(names: [Text], order: [Size]) -> List<Text> {
+  claim result[1..] == order.map(slice => "  {names[slice]}")
+
   headed("The names' counting order fits about as well or better", order.map(slice => names[slice]))
 }
 
