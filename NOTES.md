@@ -3,6 +3,9 @@
 ## Open questions
 - **Which files are "plain grids of gray values"?** Taken to be PGM pictures, and text files with a
   row of numbers on each line. PNG and JPEG have to be converted first.
+- **Is text whole if it ends in a number, with no line break?** Taken as yes, unless that number is
+  25 or less and isn't a lone 0, so that it could have lost a digit. A whole file that ends like
+  that is refused too, until a line break is added. README.md gives the cuts that can't be seen.
 - **Is artwork that stops dead against blank space suspect?** Taken as no, since a panel may end
   exactly at a cut. So a strip that's missing beside blank space isn't found.
 - **Do identical rows always count as an overlap?** Taken as no. Blank space, upright lines and

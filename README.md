@@ -12,6 +12,12 @@ Name the slices from top to bottom, or name a folder, whose .pgm and .txt files 
 counting order (2 before 10). A slice is a PGM picture (P2 or P5), or text with one row of gray
 values from 0 to 255 on each line. Convert PNG and JPEG files to PGM first.
 
+A file that was cut short is refused, as far as it can show that. In a PGM picture, any lost pixel
+shows. A P2 or text file is also refused if it stops right at a number that could have had another
+digit, such as 25, so end each file with a line break. But text doesn't state its size. If it's cut
+at a row's end, between the numbers of its first row, or after the first 0 of a zero-padded number
+that's in the first row or ends a row, it passes for a smaller slice. Use PGM where that matters.
+
 The example prints:
 
 ```

@@ -8,6 +8,7 @@ pub type Problem =
   | bad_value(row: Int, column: Int, max_value: Int)
   | uneven_row(row: Int, size: Int, width: Int)
   | cut_short
+  | open_number
   | extra_data
 
 pub fn Problem.message(self) -> Text {
@@ -20,6 +21,7 @@ pub fn Problem.message(self) -> Text {
     :uneven_row(row, size, width) =>
       "row {row} has {size.with_noun("value", "values")}, but row 0 has {width}"
     :cut_short => "the file ends before its last pixel"
+    :open_number => "the last number may be cut short, so add a line break if the file is whole"
     :extra_data => "the file goes on after its last pixel"
   }
 }
@@ -84,23 +86,42 @@ fn to_gray(number: Int?, max_value: MaxValue, row: Int, column: Int) -> Gray {
   fail Problem.bad_value(row, column, max_value)
 }
 
+// Whether a word could be the start of a longer value. If the file ends there, it may have been
+// cut.
+fn could_go_on(word: [u8], max_value: MaxValue) -> Bool {
+  word.to_int() is some(value) and value <= max_value / 10
+}
+
 fn plain_pgm(header: Header, edit words: Words) -> Grid {
-  var rows = List<Row>()
+  claim if succeeds {
+    result.height() == header.height and result.width() == header.width
+  }
+
+  var rows = List<Row>(), is_open = false
   for y in 0..header.height {
     var row = List<Gray>()
     for x in 0..header.width {
       word = words.next() else fail Problem.cut_short
       row.push(to_gray(word.to_int(), header.max_value, y, x))
+      is_open = words.rest.is_empty() and could_go_on(word, header.max_value)
     }
 
     rows.push(row)
   }
 
+  if is_open { fail Problem.open_number }
   if words.next() is not none { fail Problem.extra_data }
   Grid { rows }
 }
 
 fn raw_pgm(header: Header, raster: [u8]) -> Grid {
+  // The file has exactly the pixels that its header promises.
+  claim if succeeds {
+    result.height() == header.height
+      and result.width() == header.width
+      and raster.size == header.width * header.height * if header.max_value < 256 { 1 } else { 2 }
+  }
+
   pixel_size = if header.max_value > 255 { 2 } else { 1 }
 
   // Dividing can't overflow, whatever size the header gives.
@@ -124,15 +145,19 @@ fn raw_pgm(header: Header, raster: [u8]) -> Grid {
 }
 
 fn text_grid(text: Str) -> Grid {
-  var rows = List<Row>()
+  var rows = List<Row>(), is_open = false
   for line in text.trim_prefix("\u{feff}").lines() {
     var words = Words { rest: line.bytes }, row = List<Gray>()
+    is_open = false
     while words.next() is some(word) {
       if rows.is_empty() and row.is_empty() and word.to_float() is none {
         fail Problem.unknown_format
       }
 
       row.push(to_gray(word.to_int(), text_max_value, rows.size, row.size))
+
+      // Whole text often lacks its last line break, so a lone 0 is taken for black.
+      is_open = words.rest.is_empty() and word != "0".bytes and could_go_on(word, text_max_value)
     }
 
     if row.is_empty() { continue }
@@ -144,5 +169,6 @@ fn text_grid(text: Str) -> Grid {
   }
 
   if rows.is_empty() { fail Problem.no_pixels }
+  if is_open and not text.ends_with("\n") { fail Problem.open_number }
   Grid { rows }
 }

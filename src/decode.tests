@@ -30,6 +30,42 @@ test "a damaged file is refused" {
   expect decode("{each("P2", "P5")} 99999999999999 99999999999999 255 1") fails :cut_short
 }
 
+test "a PGM picture is refused wherever it's cut, unless no pixel is lost" (
+  numbers: [u16; 4],
+  max_value: MaxValue,
+) {
+  values = numbers.map(number => u16(Int(number) % (max_value + 1)))
+  var raster = List<u8>()
+  for value in values {
+    if max_value > 255 { raster.put_be16(value) } else { raster.push(u8(value)) }
+  }
+
+  digits = each(1, 5)
+  plain = values.map(value => Int(value).zero_pad(digits)).join(" ")
+  file = each(concat(["P2 2 2 {max_value}\n{plain}\n"]), concat(["P5 2 2 {max_value}\n", raster]))
+  whole = decode(file)
+  for size in 0..file.size {
+    grid = decode(file[..size]) catch _ { continue }
+    expect grid == whole
+  }
+}
+
+test "text that's cut never gives a wrong pixel, or part of a later row" (values: [[u8; 2]; 3]) {
+  line_end = each("\n", "\r\n")
+  file = values.map(row => "{row[0]} {row[1]}{line_end}").join("")
+  whole = decode(file).rows
+  for size in 0..file.size {
+    rows = (decode(file[..size]) catch _ { continue }).rows
+    expect rows == whole[..rows.size] or rows == [whole[0][..1]]
+  }
+}
+
+test "a last number needs something after it, if it could have had another digit" {
+  expect decode(each("1 2\n3 1", "1 2\n3 25", "P2 1 1 255 25", "P2 1 1 250 25")) fails :open_number
+  expect decode("1 2\n3 25{each("\n", "\r", " ", "#", "\n# 1")}") succeeds
+  expect decode(each("1 2\n3 0", "1 2\n3 26", "P2 1 1 255 26", "P2 1 1 249 25")) succeeds
+}
+
 test "no damage causes a panic" (position: u8, new_byte: u8?) {
   var file = copy each("1 2\n3 4\n", "P2 2 1 #c\n9 1 2", "P5 2 1 999\n\t\t\t\t").bytes
   at = Int(position) % file.size

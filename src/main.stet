@@ -41,6 +41,11 @@ fn read_operand(file: cli.File) -> List<Slice> {
 }
 
 fn run(options: Options) -> u8 {
+  // There's no report if any file or folder couldn't be read, or any slice was refused.
+  claim before io.write_stdout(_) {
+    io.read never failed and io.list_names never failed and decode never failed
+  }
+
   // What's printed is the report on the slices that were inspected, and the exit code agrees.
   claim if succeeds {
     any episode.inspect(inspected) returned found {

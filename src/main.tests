@@ -14,6 +14,10 @@ test "a slice that can't be read is refused" with scenarios {
   with_tool(() => {
     write_file("short", "P2 2 2 255 1 2 3")
     expect run_command("short") == refusal("short: the file ends before its last pixel")
+    write_file("whole", "1 2\n3 255\n")
+    write_file("cut", "1 2\n3 25")
+    expect run_command("whole cut")
+      == refusal("cut: the last number may be cut short, so add a line break if the file is whole")
     expect run_command("absent") == refusal("absent: no such file or folder")
     expect run_command("").exit_code == 2
   })
