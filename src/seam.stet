@@ -41,6 +41,18 @@ pub fn examine(upper: [Row], lower: [Row]) -> Seam {
     result.fit is :blank | :unequal_widths(_, _) | :overlap(_, _)
   }
 
+  // A thinner band is either blank space or a hairline. If it's a hairline, its rows are left out,
+  // and the join is judged just as if they had never been there.
+  spec top = upper[..upper.size - result.hairline.above]
+  spec bottom = lower[result.hairline.below..]
+  claim result.hairline.rows() <= 4 and result.fit == compare(top, bottom)
+  claim if result.fit is :broken(_) { result.hairline.rows() == 0 }
+
+  // So however thin a band is, a join only scores or breaks where artwork meets artwork.
+  claim if result.fit is :continues(_) | :shifted(_, _) | :broken(_) {
+    not is_one_shade(top[top.size - 1]) and not is_one_shade(bottom[0])
+  }
+
   as_given = Seam { hairline: Hairline {}, fit: compare(upper, lower) }
   if as_given.fit is :overlap(_, _) | :unequal_widths(_, _) { return as_given }
 
@@ -52,6 +64,25 @@ pub fn examine(upper: [Row], lower: [Row]) -> Seam {
   }
 
   as_given
+}
+
+// A blank band of any thickness, shared between the slices in any way, is never a break. Unless
+// artwork is repeated, it scores nothing, or what the rows behind it score with all of it removed.
+pub proof fn blank_band_is_no_evidence(upper: [Row], lower: [Row], above: Size, below: Size) {
+  require upper.size > 0, lower.size > 0, above <= upper.size, below <= lower.size
+  require above + below > 0
+  require every y in upper.size - above..upper.size { is_one_shade(upper[y]) }
+  require every y in 0..below { is_one_shade(lower[y]) }
+
+  claim if examine(upper, lower) returns seam { seam.fit is not :broken(_) }
+  claim if examine(upper, lower) returns seam and seam.fit.strength() > 0 {
+    removed = seam.hairline
+    seam.fit is :overlap(_, _)
+      or (above + below <= 4
+        and above <= removed.above
+        and below <= removed.below
+        and seam.fit == compare(upper[..upper.size - removed.above], lower[removed.below..]))
+  }
 }
 
 // The fit across a hairline, or none if those rows aren't one. They are only if the same picture

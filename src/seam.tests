@@ -47,3 +47,19 @@ test "slices of any small shape can be examined" (pixels: [u16; 36], size: u8, c
   at = 1 + Int(cut) % (rows.size - 1)
   expect examine(rows[..at], rows[at..]).hairline.rows() <= 4
 }
+
+test "a thin gutter of any shade doesn't link two pictures" (seed: u16, shade: u8) {
+  thickness = each(1..=4)
+  above = each(0..=thickness)
+  upper = artwork(seed, 10) + flat(shade, above)
+  lower = flat(shade, thickness - above) + artwork(-1, 10)
+  expect examine(upper, lower) == Seam { hairline: Hairline {}, fit: :blank }
+}
+
+test "a thin blank band doesn't change the score of artwork that goes on" (seed: u16, shade: u8) {
+  thickness = each(1..=4)
+  above = each(0..=thickness)
+  art = artwork(seed, 20)
+  seam = examine(art[..10] + flat(shade, above), flat(shade, thickness - above) + art[10..])
+  expect seam.fit == examine(art[..10], art[10..]).fit
+}
