@@ -45,7 +45,7 @@ pub fn static(seed: Int, height: Size) -> List<Row> {
 
 // Slides rows to the right, and fills the gap with white.
 pub fn slid(rows: [Row], offset: Int) -> List<Row> {
-  rows.map(row => List.filled_by(width, x => row.get(x - offset) else white))
+  rows.map(row => List.filled_by(row.size, x => row.get(x - offset) else white))
 }
 
 // Evidence in which only the listed pairs fit, each given as (upper, lower, strength).

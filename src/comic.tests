@@ -1,0 +1,101 @@
+// How well an ordinary comic is checked. No rule is right at every cut of line art, so some of
+// these tests hold the mistakes to today's count. Lower a limit when the checker gets better.
+import random
+import ./drawing { slid }
+import ./episode { Join, Slice, inspect }
+import ./grid { Grid, Row }
+import ./line_art { Comic, border, comic, paper }
+import ./seam { Hairline, examine }
+
+// Every seventh cut that has `depth` more rows of the same panel's inside below it.
+fn cuts_in_panels(drawn: Comic, depth: Size) -> List<Size> {
+  var cuts = List<Size>()
+  for panel in drawn.panels {
+    for y in panel.top + border + 1..panel.bottom - border - depth by 7 { cuts.push(y) }
+  }
+
+  cuts
+}
+
+test "few sound cuts are suspect, and none in a gutter" {
+  Comic { rows, panels } = comic(1, 8)
+  var suspects = List<Size>()
+  for y in 1..rows.size {
+    if (Join { y, seam: examine(rows[..y], rows[y..]) }).is_suspect() { suspects.push(y) }
+  }
+
+  expect rows.size == 2852 and suspects.size <= 21
+  expect suspects.all(y => panels.any(panel => panel.top < y < panel.bottom))
+  expect suspects.all(y => examine(rows[..y], rows[y..]).fit is :broken(_))
+}
+
+test "most strips that are missing from a panel are found" {
+  drawn = comic(1, 8)
+  for (missing, cut_count, limit) in [(3, 301, 106), (10, 293, 45), (40, 258, 7)] {
+    cuts = cuts_in_panels(drawn, missing)
+    unseen =
+      cuts.count(y => examine(drawn.rows[..y], drawn.rows[y + missing..]).fit is not :broken(_))
+    expect cuts.size == cut_count and unseen <= limit
+  }
+}
+
+test "most shifts in a panel are measured to the pixel" {
+  drawn = comic(1, 8)
+  cuts = cuts_in_panels(drawn, 0)
+  for (offset, limit) in [(2, 22), (-5, 8), (20, 9)] {
+    unseen = cuts.count(y => {
+      fit = examine(drawn.rows[..y], slid(drawn.rows[y..y + 40], offset)).fit
+      not (fit is :shifted(found, _) and found == offset)
+    })
+
+    expect cuts.size == 304 and unseen <= limit
+  }
+}
+
+test "every strip that's repeated in a panel is counted exactly" {
+  drawn = comic(1, 8)
+  for repeated in [10, 40] {
+    for y in cuts_in_panels(drawn, repeated) {
+      expect examine(drawn.rows[..y + repeated], drawn.rows[y..]).fit is :overlap(count, _)
+        and count == repeated
+    }
+  }
+}
+
+test "most white hairlines in a panel are found" {
+  drawn = comic(1, 8)
+  cuts = cuts_in_panels(drawn, 0)
+  unseen = cuts.count(y => {
+    examine(drawn.rows[y - 40..y] + paper(1), drawn.rows[y..]).hairline != Hairline { above: 1 }
+  })
+
+  expect cuts.size == 304 and unseen <= 3
+}
+
+// The names are all alike, so only the artwork can give an order.
+fn sliced(rows: [Row], height: Size) -> List<Slice> {
+  rows.chunks(height).map(part => Slice { name: "slice", grid: Grid { rows: part } })
+}
+
+test "a sound comic gets no advice, however it's sliced" {
+  rows = comic(each(0..4), 12).rows
+  for height in 100..400 by 15 { expect inspect(sliced(rows, height)).advice.is_empty() }
+}
+
+test "most stray slices are put back, and none in a wrong place" {
+  rows = comic(1, 12).rows
+  var rng = random.new(1), left_astray = 0
+  for height in 100..400 by 10 {
+    episode = sliced(rows, height)
+    from = rng.below(episode.size)
+    var upload = copy episode
+    upload.insert((from + rng.between(1, episode.size - 1)) % episode.size, upload.remove(from))
+    if inspect(upload).advice.plan is some(plan) {
+      expect every at, slice in plan.order { upload[slice] == episode[at] }
+    } else {
+      left_astray += 1
+    }
+  }
+
+  expect left_astray <= 4
+}
