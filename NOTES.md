@@ -37,14 +37,16 @@
 - A join between two slices of one row each isn't judged.
 - Shifts are looked for up to 64 px, or a quarter of the width if that's less. A larger one is a break.
 - A thin line between two different pictures is taken as a gutter or a panel's border, so neither a
-  hairline nor a break is reported there. Lines down a slice's sides aren't reported.
+  hairline nor a break is reported there. Lines down a slice's sides aren't reported. But a gutter of
+  up to 4 px between two matching borders passes for a hairline.
 - One repeated row isn't an overlap if other rows nearby are doubled too. Rows that were compressed
   separately may no longer be identical, and then show at most as a break.
 - A slice that's blank, or only a repeating pattern, isn't reported as repeated.
 - Slices of different widths aren't compared any further.
 - A join scores from 0 to 100. Two slices are brought together only at 30 or more, and anything within
   15 of the best "fits about as well". A shifted join scores half. Frames and margins, in the outer
-  eighth on each side, and screentone aren't enough to bring slices together.
+  eighth on each side, and screentone aren't enough to bring slices together. Nor is a row with just
+  one or two solid marks on plain paper, which could be a narrow panel's frame.
 - Across blank space, the order is the one that moves the fewest slices that the search can find. If
   that's a tie, or half of the slices involved would move, they're left alone, and their better fits
   are listed.

@@ -78,7 +78,7 @@ fn sliced(rows: [Row], height: Size) -> List<Slice> {
 }
 
 test "a sound comic gets no advice, however it's sliced" {
-  rows = comic(each(0..4), 12).rows
+  rows = comic(each(0..4), 12, margin: each(30, 160)).rows
   for height in 100..400 by 15 { expect inspect(sliced(rows, height)).advice.is_empty() }
 }
 
@@ -98,4 +98,10 @@ test "most stray slices are put back, and none in a wrong place" {
   }
 
   expect left_astray <= 4
+}
+
+test "a thin gutter between two frames can't bring slices together" {
+  Comic { rows, panels } = comic(1, 2, margin: each(0, 30, 160))
+  upper = rows[..panels[0].bottom] + paper(each(1..=4))
+  expect examine(upper, rows[panels[1].top..]).fit.strength() <= 1
 }

@@ -4,6 +4,7 @@ import ./overlap { is_exact_overlap }
 import ./repeats { repeated_artwork }
 import ./rows {
   blurred, contrast, difference, distance, is_blank, is_one_shade, level, ordinary_change,
+  shade_tolerance,
 }
 import ./shift { aligned, best_offset }
 
@@ -56,7 +57,7 @@ pub fn compare(upper: [Row], lower: [Row]) -> Fit {
   if above.size != below.size { return :unequal_widths(above.size, below.size) }
   if repeated_artwork(upper, lower) is some(count) {
     // A gutter and an empty frame could be the start of any panel.
-    is_generic = lower[..count].all(row => is_blank(middle(row)))
+    is_generic = lower[..count].all(row => is_blank(middle(row)) or is_bare_frame(row))
     return :overlap(count, if is_generic { 0 } else { 100 })
   }
 
@@ -100,6 +101,7 @@ fn strength_of(above: [Gray], below: [Gray], ordinary: Int) -> Strength {
   change = max(difference(above, below), difference(middle(above), middle(below)))
   if change >= ceiling { return 0 }
   if is_screentone(above, ordinary) and is_screentone(below, ordinary) { return 1 }
+  if is_bare_frame(above) or is_bare_frame(below) { return 1 }
   100 * (ceiling - change) / (ceiling + noise)
 }
 
@@ -113,6 +115,15 @@ fn is_screentone(row: [Gray], ordinary: Int) -> Bool {
 
 // Margins and frames are alike in every panel, so evidence has to come from between them.
 fn middle(row: [Gray]) -> [Gray] { row[row.size / 8..row.size - row.size / 8] }
+
+// A narrow panel has its frame in the middle too. A row of it is one or two solid marks on plain
+// paper, which any other panel of that width would match.
+fn is_bare_frame(row: [Gray]) -> Bool {
+  runs = row.chunks_by(gray => distance(gray, row[0]) > shade_tolerance)
+
+  // The pixel at each end of a mark may be a soft edge.
+  runs.size is 3 | 5 and runs.all(run => run.size <= 2 or is_blank(run[1..run.size - 1]))
+}
 
 fn measure_break(above: [Gray], below: [Gray], ordinary: Int) -> Break {
   differs = List.filled_by(above.size, x => distance(above[x], below[x]) > allowed_change(ordinary))

@@ -68,6 +68,17 @@ test "an empty frame or a panel's border isn't evidence" {
   expect compare(flat(255, 9) + [row], flat(255, 6) + [row]) == :overlap(7, 0)
 }
 
+test "a narrow panel's frame or border is next to no evidence, even with soft edges" {
+  (is_border, soft_edge) = (each(false, true), each(u16(white), u16(white / 2)))
+  row: Row = List.filled_by(width, x => {
+    is_ink = x is 20 | 60 or (is_border and 20 < x < 60)
+    if is_ink { u16(0) } else if x is 19 | 61 { soft_edge } else { u16(white) }
+  })
+
+  expect compare([row, row], [row, row]) == :continues(1)
+  expect compare(flat(255, 9) + [row], flat(255, 6) + [row]) == :overlap(7, 0)
+}
+
 fn tone_patch(columns: Int, height: Size) -> List<Row> {
   List.filled_by(height, y => {
     List.filled_by(width, x => if x < columns and (x + y / 2 * 2) % 4 < 2 {
