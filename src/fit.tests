@@ -42,6 +42,15 @@ test "a sideways shift is measured to the pixel" (seed: u16) {
   expect compare(art[..10], slid(art[10..], offset)) is :shifted(found, _) and found == offset
 }
 
+test "a shift is found up to 64 px in a wide slice, and a larger one is a break" {
+  parts = List.filled_by(4, seed => artwork(seed, 20))
+  art: List<Row> = List.filled_by(20, y => parts.flat_map(part => part[y]))
+  expect compare(art[..10], slid(art[10..], 64)) is :shifted(64, _)
+  expect compare(art[..10], slid(art[10..], 66)) is :broken(_)
+}
+
+test "a shifted join scores half" { expect Fit.shifted(3, 80).strength() == 40 }
+
 test "slanted artwork isn't a shift" {
   first = artwork(1, 1)
   slanted = List.filled_by(20, y => slid(first, 2 * y)[0])
@@ -56,6 +65,7 @@ test "a screentone may be cut anywhere, but may not jump to other columns" {
   cut = each(38..42)
   expect compare(dotted[..cut], dotted[cut..]) == :continues(0)
   expect compare(dotted[..cut], slid(dotted[cut..], 48)) is :broken(_)
+  expect compare(dotted[cut - 32..cut], slid(dotted[cut..cut + 32], 48)) is :broken(_)
 }
 
 test "an empty frame or a panel's border isn't evidence" {

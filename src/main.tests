@@ -116,6 +116,23 @@ test "a hairline is reported, and the overlap behind it" with scenarios {
     """)
 }
 
+test "a hairline of one row is suspect by itself" with scenarios {
+  art = artwork(1, 20)
+  expect_report([art[..10], flat(0, 1) + art[10..]], 1, """
+    2 slices, 21 px tall. 1 suspect join.
+
+    Join 1 at y=10, between a and b
+      hairline: 1 px at the top of b, at y=10
+    """)
+}
+
+test "a join between single rows is named as not judged" with scenarios {
+  expect_report([artwork(1, 1), artwork(2, 1)], 0, """
+    2 slices, 2 px tall. No suspect joins.
+    Not judged, with too few rows nearby: join 1.
+    """)
+}
+
 test "misplaced slices get moves and a likely order" with scenarios {
   art = flat(255, 6) + artwork(1, 48) + flat(255, 6)
   expect_report([art[24..36], art[36..48], art[48..], art[..12], art[12..24]], 1, """
