@@ -21,6 +21,9 @@ pub data Duplicate { first: Size, again: Size }
 pub data Findings { height: Int, joins: List<Join>, duplicates: List<Duplicate>, advice: Advice }
 
 pub fn Join.is_suspect(self) -> Bool {
+  // No overlap or hairline that was found is kept from the editor.
+  claim result or (@seam.fit is not :overlap(_, _) and @seam.hairline == Hairline {})
+
   match @seam.fit {
     :blank | :too_thin | :continues(_) => @seam.hairline.rows() > 0
     :unequal_widths(_, _) | :shifted(_, _) | :overlap(_, _) | :broken(_) => true
