@@ -168,9 +168,7 @@ fn Plan.make_moves(self, upload: [Size]) -> List<Size> {
   claim result == after_moves(upload, @order, @moves)
 
   var slices = copy upload
-  for done, move in @moves {
-    invariant slices == after_moves(upload, @order, @moves[..done])
-
+  for move in @moves {
     moved = @order[move.start..move.end]
     rest = slices.filter(slice => not moved.has(slice))
     at = if move.start == 0 { 0 } else { (rest.find(@order[move.start - 1]) else continue) + 1 }

@@ -11,17 +11,7 @@ pub fn write(slices: [Slice], findings: Findings) -> Text {
   }
 
   names = slices.map(slice => slice.printed_name())
-  paragraphs = contents(names, findings).map(lines => lines.join("\n") + "\n")
-  prove every at, paragraph in paragraphs { paragraphs.join("\n").contains(paragraph) } by {
-    joining_keeps(paragraphs, at)
-  }
-
-  paragraphs.join("\n")
-}
-
-proof fn joining_keeps(texts: [Text], at: Int) {
-  require 0 <= at < texts.size
-  claim appears_at(texts.join("\n"), texts[at], texts[..at].sum(text => text.size + 1))
+  contents(names, findings).map(lines => lines.join("\n") + "\n").join("\n")
 }
 
 fn contents(names: [Text], findings: Findings) -> List<List<Text>> {

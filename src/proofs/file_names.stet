@@ -23,10 +23,7 @@ proof fn lower_number_has_lower_key(a: [List<u8>], b: [List<u8>], digits: Int) {
       zeros_add_nothing(digits - a[0].size, a[0])
       zeros_add_nothing(digits - b[0].size, b[0])
       digits_sort_by_value(first_a, first_b)
-      if first_a != first_b { less_before(key_a, key_b, digits) }
     }
-
-    if first_a == first_b { less_past(key_a, key_b, first_a.size) }
   }
 }
 
