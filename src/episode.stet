@@ -1,9 +1,12 @@
 // Inspects a whole episode.
+part proofs/episode
+
 import printf
 import ./evidence
 import ./file_names { counting_order }
 import ./grid { Grid, Row }
 import ./order { Advice, advise }
+import ./overlap { is_exact_overlap }
 import ./plan { is_sound }
 import ./repeats { is_distinctive }
 import ./seam { Hairline, Seam, examine }
@@ -92,26 +95,22 @@ pub fn inspect(slices: [Slice]) -> Findings {
     slice_is_below_the_earlier_ones(slices, at)
   }
 
+  joins = inspect_joins(slices)
+  prove every at, join in joins {
+    is_located(picture, slices[at].grid.rows, slices[at + 1].grid.rows, join)
+  } by {
+    join_is_located(picture, slices[at].grid.rows, slices[at + 1].grid.rows, join)
+  }
+
   Findings {
     height: slices.sum(slice => slice.grid.height()),
-    joins: inspect_joins(slices),
+    joins,
     duplicates: find_duplicates(slices),
     advice: advise(
       evidence.gather(slices.map(slice => slice.grid.rows[..])),
       counting_order(slices.map(slice => slice.printed_name())),
     ),
   }
-}
-
-proof fn slice_is_below_the_earlier_ones(slices: [Slice], at: Int) {
-  require 0 <= at < slices.size
-
-  spec top = slices[..at].sum(slice => slice.grid.rows.size)
-  claim shows_at(tall_picture(slices), top, slices[at].grid.rows)
-
-  prove tall_picture(slices[..at]).size == top
-  prove tall_picture(slices)
-    == tall_picture(slices[..at]) + slices[at].grid.rows + tall_picture(slices[at + 1..])
 }
 
 fn inspect_joins(slices: [Slice]) -> List<Join> {

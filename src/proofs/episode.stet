@@ -1,0 +1,40 @@
+// Why the positions are right for the tall picture.
+part of episode
+
+proof fn slice_is_below_the_earlier_ones(slices: [Slice], at: Int) {
+  require 0 <= at < slices.size
+
+  spec top = slices[..at].sum(slice => slice.grid.rows.size)
+  claim shows_at(tall_picture(slices), top, slices[at].grid.rows)
+
+  prove tall_picture(slices[..at]).size == top
+  prove tall_picture(slices)
+    == tall_picture(slices[..at]) + slices[at].grid.rows + tall_picture(slices[at + 1..])
+}
+
+proof fn join_is_located(picture: [Row], upper: [Row], lower: [Row], join: Join) {
+  spec above = join.seam.hairline.above
+  spec below = join.seam.hairline.below
+
+  require above < upper.size, below < lower.size
+  require shows_at(picture, join.y - upper.size, upper), shows_at(picture, join.y, lower)
+  require if join.seam.fit is :overlap(count, _) {
+    is_exact_overlap(upper[..upper.size - above], lower[below..], count)
+  }
+
+  claim is_located(picture, upper, lower, join)
+
+  shows_part(picture, join.y - upper.size, upper, upper.size - above, upper.size)
+  shows_part(picture, join.y, lower, 0, below)
+  if join.seam.fit is :overlap(count, _) {
+    end = upper.size - above
+    prove upper[end - count..end] == lower[below..below + count]
+    shows_part(picture, join.y - upper.size, upper, end - count, end)
+    shows_part(picture, join.y, lower, below, below + count)
+  }
+}
+
+proof fn shows_part(picture: [Row], y: Int, rows: [Row], start: Int, end: Int) {
+  require shows_at(picture, y, rows), 0 <= start <= end <= rows.size
+  claim shows_at(picture, y + start, rows[start..end])
+}
