@@ -79,25 +79,63 @@ tell, whole panels can still come out in the wrong order, and a second check wil
 
 ## What's proved and what's tested
 
-Proved:
-- An overlap's count is exact: leaving out any hairline, that many rows are identical, and no longer
-  run is. They're never all blank.
-- A join with five or more blank rows on one side, or a whole blank slice, counts for nothing in an
-  order, unless artwork is repeated across it. A break counts for nothing either, so nothing is
-  gained by hiding one behind blank space.
-- Every join's y is the total height of the slices above it.
-- A suggested order scores clearly higher than the names' counting order, unless the names' order is
-  that same order or the upload. Sorting the names is only tested.
-- Names never cause a move. The order that the artwork alone gives is still suggested if it scores
-  clearly higher than theirs, or if theirs is that same order or the upload.
+### Proved
 
-Checked on every run, by a check that's proved to enforce these rules. An order that fails it isn't
-suggested:
+- **Overlaps.** An overlap's count is exact: leaving out any hairline, that many rows are identical,
+  and no longer run is. They're never all blank. Telling an overlap from a pattern is only tested.
+- **Positions.** The printed y of a join or a repeated slice is where it is in the tall picture. An
+  overlap's two ranges both hold the repeated rows, and a hairline's range holds the rows that were
+  taken for one. A break's columns and a shift's size are only tested.
+- **Blank space.** A join that a blank row touches is never a break. Unless artwork is repeated
+  across it, a blank band of five or more rows, or a whole blank slice, scores nothing. A band of 1
+  to 4 rows scores nothing too, or else is left out whole, as a hairline or part of one, and the
+  artwork behind it is scored. A break scores nothing either, so nothing is gained by hiding one
+  behind blank space. The proof stops at the rows that touch the join: blank rows a little further
+  off still count toward the ordinary change. Telling a thin gutter from a hairline is only tested.
+- **What the advice rests on.** It comes from the score of each pair of these slices, judged as a
+  join would be, and from the counting order of their printed names. How well a score reflects the
+  artwork is only tested.
+- **Better fits.** Each one that's listed is of two slices that weren't uploaded one after the other,
+  and that fit each other clearly better than either fits any other on that side. That none is left
+  off the list is only tested, on artwork that has no loops.
+- **Counting order.** It has each name once. Where two names first differ in the value of a number,
+  the lower comes first, and equal names stay as uploaded. The order of other text is only tested.
+- **Names.** A suggested order scores clearly higher than the names' counting order, unless the names'
+  order is that same order or the upload. Names never cause a move. The order that the artwork alone
+  gives is still suggested if it scores clearly higher than theirs, or if theirs is that same order
+  or the upload.
+- **The report.** It has every overlap, hairline, repeated slice, move, order and better fit that was
+  found, under the right names. Its summary, its other lines and their order are only tested. Two
+  slices whose names print alike can't be told apart in it.
+- **Files.** There's no report if a file couldn't be read or was refused. A PGM picture gets the size
+  that was read from its header, and a P5 file has just that many pixels. Reading the header and the
+  values, and noticing a cut in a P2 or text file, are only tested, on files cut at every byte.
+
+### Checked on every run
+
+The check is proved to enforce these rules, and an order that fails it isn't suggested. That the
+search finds an order which passes is only tested.
+
 - The order has each slice once, and its joins score higher than the upload's.
+- Wherever a stretch of slices only trade places with each other, leaving them as uploaded would
+  score lower. So a gain in one part can't pay for a loss in another.
 - Each moved slice, and each group that moves together, would score clearly lower in every other
   position. All other slices keep their order.
+- Making the listed moves in turn gives the likely order.
 - It follows, by proof, that a slice that fits neither of its new neighbors is never moved.
 
-Only tested, on generated pictures: reading the files, finding breaks, shifts, hairlines and repeated
-slices, telling an overlap from a pattern, how well a score reflects the artwork, finding an order,
-and the printed report.
+### Only tested
+
+Choosing a folder's files, and finding breaks, shifts, hairlines, overlaps and repeated slices, are
+only tested, and all the pictures are generated. On framed line art with gutters, 800 px wide, the
+tests fail if any of these counts grows:
+
+| Mistake | Cases |
+|-|-|
+| A sound cut is called a break | 21 of 2,851 |
+| A missing strip of 3, 10 or 40 rows isn't called a break | 106 of 301, 45 of 293, 7 of 258 |
+| A shift of 2, 5 or 20 px isn't measured | 22, 8 and 9, each of 304 |
+| A white hairline isn't found | 3 of 304 |
+| An overlap of 10 or 40 rows isn't counted | none |
+| A stray slice isn't put back | 4 of 30 |
+| A stray is put in a wrong place, or a sound episode gets advice | none |
