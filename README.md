@@ -95,9 +95,9 @@ tell, whole panels can still come out in the wrong order, and a second check wil
 - **What the advice rests on.** It comes from the score of each pair of these slices, judged as a
   join would be, and from the counting order of their printed names. How well a score reflects the
   artwork is only tested.
-- **Better fits.** Each one that's listed is of two slices that weren't uploaded one after the other,
-  and that fit each other clearly better than either fits any other on that side. That none is left
-  off the list is only tested, on artwork that has no loops.
+- **Better fits.** None that's listed is already a join of the upload, and its two slices fit each
+  other clearly better than either fits any other on that side. That none is left off the list is
+  only tested, on artwork that has no loops.
 - **Counting order.** It has each name once. Where two names first differ in the value of a number,
   the lower comes first, and equal names stay as uploaded. The order of other text is only tested.
 - **Names.** A suggested order scores clearly higher than the names' counting order, unless the names'
