@@ -23,18 +23,4 @@ proof fn join_is_located(picture: [Row], upper: [Row], lower: [Row], join: Join)
   }
 
   claim is_located(picture, upper, lower, join)
-
-  shows_part(picture, join.y - upper.size, upper, upper.size - above, upper.size)
-  shows_part(picture, join.y, lower, 0, below)
-  if join.seam.fit is :overlap(count, _) {
-    end = upper.size - above
-    prove upper[end - count..end] == lower[below..below + count]
-    shows_part(picture, join.y - upper.size, upper, end - count, end)
-    shows_part(picture, join.y, lower, below, below + count)
-  }
-}
-
-proof fn shows_part(picture: [Row], y: Int, rows: [Row], start: Int, end: Int) {
-  require shows_at(picture, y, rows), 0 <= start <= end <= rows.size
-  claim shows_at(picture, y + start, rows[start..end])
 }
