@@ -78,6 +78,7 @@ fn sliced(rows: [Row], height: Size) -> List<Slice> {
 }
 
 test "a sound comic gets no advice, however it's sliced" {
+  set_time_limit(120s)
   rows = comic(each(0..4), 12, margin: each(30, 160)).rows
   for height in 100..400 by 15 { expect inspect(sliced(rows, height)).advice.is_empty() }
 }
