@@ -162,6 +162,24 @@ test "a better fit is still named if it doesn't settle the order" with scenarios
     """)
 }
 
+test "a logo at both ends of a sound episode doesn't put its ending first" with scenarios {
+  (gutter, logo) = (flat(255, 8), artwork(9, 10))
+  first = gutter + logo + gutter + artwork(1, 20) + gutter
+  last = gutter + artwork(3, 20) + gutter + logo + gutter
+  expect_report([first[..36], first[36..], gutter + artwork(2, 20) + gutter, last], 0, """
+    4 slices, 144 px tall. No suspect joins.
+    Not judged, at blank space: joins 2, 3.
+    """)
+}
+
+test "a panel that's drawn twice doesn't get a sound episode rearranged" with scenarios {
+  page = [1, 7, 2, 7, 3].flat_map(seed => flat(255, 10) + artwork(seed, 30))
+  expect_report([page[..45], page[45..70], page[70..105], page[105..140], page[140..]], 0, """
+    5 slices, 200 px tall. No suspect joins.
+    Not judged, at blank space: join 1.
+    """)
+}
+
 test "a folder's slices are taken in counting order" with scenarios {
   with_tool(() => {
     write_file("episode/cover.png", "")
