@@ -38,6 +38,13 @@ pub fn flat(shade: u8, height: Size) -> List<Row> {
   List.filled(height, List.filled(width, u16(shade) * level))
 }
 
+// A background of slanted stripes, which repeats every 12 rows.
+pub fn hatched(height: Size) -> List<Row> {
+  List.filled_by(height, y => {
+    List.filled_by(width, x => u16(if (x + y) % 12 < 6 { 200 } else { 240 }) * level)
+  })
+}
+
 pub fn static(seed: Int, height: Size) -> List<Row> {
   var rng = random.new(seed)
   List.filled_by(height, _ => List.filled_by(width, _ => u16(rng.below(256) * level)))

@@ -1,5 +1,6 @@
 import random
-import ./drawing { artwork, flat }
+import ./drawing { artwork, flat, hatched }
+import ./grid { Row }
 
 type Scramble = sorted_as_text | one_stray | shuffled
 
@@ -47,4 +48,27 @@ test "names are counted as they're printed" {
   ]
 
   expect inspect(upload).advice.rival == [0, 3, 4, 1, 2]
+}
+
+// Cuts a sound episode at random. The names are all alike, so only the artwork can give an order.
+fn cut_anywhere(edit rng: random.Rng, page: [Row]) -> List<Slice> {
+  var slices = List<Slice>(), top = 0
+  while top < page.size {
+    end = top + rng.between(10, 60)
+    bottom = if end + 10 > page.size { page.size } else { end }
+    slices.push(Slice { name: "slice", grid: Grid { rows: page[top..bottom] } })
+    top = bottom
+  }
+
+  slices
+}
+
+test "a sound episode gets no advice, whatever it draws more than once" (seed: u16) {
+  var rng = random.new(seed), page = List<Row>()
+  panels = [artwork(1, 8), artwork(2, 30), artwork(3, 50), hatched(70)]
+  for _ in 0..6 {
+    page += flat(255, rng.between(5, 30)) + panels[rng.below(panels.size)]
+  }
+
+  expect inspect(cut_anywhere(edit rng, page + flat(255, 5))).advice.is_empty()
 }

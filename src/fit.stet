@@ -52,6 +52,11 @@ pub fn compare(upper: [Row], lower: [Row]) -> Fit {
     result is :blank | :unequal_widths(_, _) | :overlap(_, _)
   }
 
+  // Anything between two gutters may have been drawn twice, so repeating it shows no order.
+  claim if result is :overlap(_, strength) and strength > 0 {
+    not is_one_shade(upper[upper.size - 1]) or not is_one_shade(lower[0])
+  }
+
   above = upper[upper.size - 1]
   below = lower[0]
   if above.size != below.size { return :unequal_widths(above.size, below.size) }
