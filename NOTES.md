@@ -47,6 +47,8 @@
   15 of the best "fits about as well". A shifted join scores half. Frames and margins, in the outer
   eighth on each side, and screentone aren't enough to bring slices together. Nor is a row with just
   one or two solid marks on plain paper, which could be a narrow panel's frame.
+- Repeated rows may have been drawn twice, as a logo or a reused panel is. So they score only what the
+  join would with one copy trimmed, and nothing if they begin and end in blank space.
 - Across blank space, the order is the one that moves the fewest slices that the search can find. If
   that's a tie, or half of the slices involved would move, they're left alone, and their better fits
   are listed.

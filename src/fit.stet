@@ -1,6 +1,6 @@
 // Decides how one run of rows fits above another.
 import ./grid { Gray, Row }
-import ./overlap { is_exact_overlap }
+import ./overlap { identical_rows, is_exact_overlap }
 import ./repeats { repeated_artwork }
 import ./rows {
   blurred, contrast, difference, distance, is_blank, is_one_shade, level, ordinary_change,
@@ -57,15 +57,36 @@ pub fn compare(upper: [Row], lower: [Row]) -> Fit {
     not is_one_shade(upper[upper.size - 1]) or not is_one_shade(lower[0])
   }
 
-  above = upper[upper.size - 1]
-  below = lower[0]
-  if above.size != below.size { return :unequal_widths(above.size, below.size) }
+  if upper[0].size != lower[0].size { return :unequal_widths(upper[0].size, lower[0].size) }
   if repeated_artwork(upper, lower) is some(count) {
-    // A gutter and an empty frame could be the start of any panel.
-    is_generic = lower[..count].all(row => is_blank(middle(row)) or is_bare_frame(row))
-    return :overlap(count, if is_generic { 0 } else { 100 })
+    return :overlap(count, trimmed_strength(upper, lower, count))
   }
 
+  // Two copies of a row match better than true neighbors do, even if they're no overlap.
+  fit = compare_edges(upper, lower)
+  if fit is :continues(strength) and upper[upper.size - 1] == lower[0] {
+    return :continues(min(strength, trimmed_strength(upper, lower, identical_rows(upper, lower))))
+  }
+
+  fit
+}
+
+// Repeated rows may have been drawn twice, as a logo, a reused panel or a pattern is. So they count
+// only for the join that's left once one copy is trimmed. If the copies really are in two places,
+// the slice that does belong at that join scores the same.
+fn trimmed_strength(upper: [Row], lower: [Row], count: Size) -> Strength {
+  trims = [(upper[..upper.size - count], lower), (upper, lower[count..])]
+  var best: Strength = 0
+  for (top, bottom) in trims {
+    if top.size > 0 and bottom.size > 0 { best = max(best, compare_edges(top, bottom).strength()) }
+  }
+
+  best
+}
+
+fn compare_edges(upper: [Row], lower: [Row]) -> Fit {
+  above = upper[upper.size - 1]
+  below = lower[0]
   if is_blank(above) or is_blank(below) { return :blank }
 
   ordinary = ordinary_change(upper, lower) else return :too_thin

@@ -49,6 +49,12 @@ test "a shift is found up to 64 px in a wide slice, and a larger one is a break"
   expect compare(art[..10], slid(art[10..], 66)) is :broken(_)
 }
 
+test "an overlap scores as the better of the joins that trimming it would leave" (seed: u16) {
+  art = artwork(seed, 40)
+  trimmed = max(compare(art[..15], art[15..]).strength(), compare(art[..25], art[25..]).strength())
+  expect compare(art[..25], art[15..]) == :overlap(10, trimmed)
+}
+
 test "a shifted join scores half" { expect Fit.shifted(3, 80).strength() == 40 }
 
 test "slanted artwork isn't a shift" {
@@ -74,7 +80,7 @@ test "an empty frame or a panel's border isn't evidence" {
     if x is 6 | 89 or (is_border and 6 < x < 89) { u16(0) } else { u16(white) }
   })
 
-  expect compare([row, row], [row, row]) == :continues(0)
+  expect compare([row, row, row], [row, row]) == :continues(0)
   expect compare(flat(255, 9) + [row], flat(255, 6) + [row]) == :overlap(7, 0)
 }
 
@@ -85,7 +91,7 @@ test "a narrow panel's frame or border is next to no evidence, even with soft ed
     if is_ink { u16(0) } else if x is 19 | 61 { soft_edge } else { u16(white) }
   })
 
-  expect compare([row, row], [row, row]) == :continues(1)
+  expect compare([row, row, row], [row, row]) == :continues(1)
   expect compare(flat(255, 9) + [row], flat(255, 6) + [row]) == :overlap(7, 0)
 }
 

@@ -105,7 +105,8 @@ fn fit_across(upper: [Row], lower: [Row], hairline: Hairline) -> Fit? {
     :blank => line.crosses_blank_space()
     :continues(_) | :shifted(_, _) | :overlap(_, _) => {
       allowed = allowed_change(try ordinary_change(top, bottom))
-      line.all(row => line.tint(row) > allowed or (fit.strength() > 0 and line.wipes_out(row)))
+      goes_on = fit is :overlap(_, _) or fit.strength() > 0
+      line.all(row => line.tint(row) > allowed or (goes_on and line.wipes_out(row)))
     }
   }
 

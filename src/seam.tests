@@ -1,4 +1,4 @@
-import ./drawing { artwork, flat, slid }
+import ./drawing { artwork, flat, slid, width }
 import ./grid { white }
 
 test "a hairline is measured on each side of the join" (seed: u16, shade: u8) {
@@ -22,7 +22,13 @@ test "a line across blank space is a hairline" {
 test "a shift or an overlap is found behind a hairline" {
   art = artwork(1, 20)
   expect examine(art[..10] + flat(0, 1), slid(art[10..], 5)).fit is :shifted(5, _)
-  expect examine(art[..10] + flat(0, 1), art[6..]).fit == :overlap(4, 100)
+  expect examine(art[..10] + flat(0, 1), art[6..]).fit == :overlap(4, 51)
+}
+
+test "an overlap is found behind a faint hairline, even if it scores nothing" {
+  ink: List<Row> = List.filled_by(4, y => List.filled_by(width, x => u16(white * Int(x != 9 + y))))
+  expect examine(flat(255, 9) + ink + flat(255, 1), ink + flat(0, 9))
+    == Seam { hairline: Hairline { above: 1 }, fit: :overlap(4, 0) }
 }
 
 test "a gutter, however thin, or a panel's own border is no hairline" {
