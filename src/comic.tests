@@ -83,6 +83,10 @@ test "a sound comic gets no advice, however it's sliced" {
   for height in 100..400 by 15 { expect inspect(sliced(rows, height)).advice.is_empty() }
 }
 
+test "a gutter near a cut doesn't make an unrelated slice a better fit" {
+  expect inspect(sliced(comic(9, 12, margin: 250).rows, 110)).advice.is_empty()
+}
+
 test "most stray slices are put back, and none in a wrong place" {
   rows = comic(1, 12).rows
   var rng = random.new(1), left_astray = 0

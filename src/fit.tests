@@ -13,6 +13,11 @@ test "a missing strip breaks the join" (seed: u16) {
   expect compare(art[..10], art[each(13, 20)..]) is :broken(_)
 }
 
+test "gutters a few rows off don't hide a missing strip" {
+  (art, gutter) = (artwork(1, 30), flat(255, 5))
+  expect compare(artwork(2, 9) + gutter + art[..3], art[27..] + gutter) is :broken(_)
+}
+
 test "a break says how large it is and which columns it's in" {
   upper = List.filled(3, artwork(1, 1)[0])
   var lower = copy upper
