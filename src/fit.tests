@@ -18,6 +18,21 @@ test "gutters a few rows off don't hide a missing strip" {
   expect compare(artwork(2, 9) + gutter + art[..3], art[27..] + gutter) is :broken(_)
 }
 
+type Depth = Int where 2 <= it <= 9
+
+test "a join is judged as if its slices ended at the nearest gutters" (
+  seed: u16,
+  depths: (Depth, Depth),
+  shade: u8,
+) {
+  art = artwork(seed, 30)
+  upper = art[10 - depths.0..10]
+  lower = slid(art[each(10, 11, 20)..][..depths.1], each(0, 5))
+  gutter = flat(shade, each(5, 6, 20))
+  expect compare(artwork(-1, 9) + gutter + upper, lower + gutter + artwork(-2, 9))
+    == compare(upper, lower)
+}
+
 test "a break says how large it is and which columns it's in" {
   upper = List.filled(3, artwork(1, 1)[0])
   var lower = copy upper
