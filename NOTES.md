@@ -31,16 +31,17 @@
 - A row is blank if its grays are within 8 levels of each other, in any shade. The outer 1/200 of the
   width on each side is ignored. A textured gutter counts as artwork.
 - The ordinary change is the largest between the 9 rows on each side of a join, leaving out the top
-  sixth. A break needs twice that, plus one gray level.
+  sixth. It stops at a gutter, which is five or more blank rows, or fewer that reach the slice's far
+  end. A break needs twice that, plus one gray level.
 - Rows that are too busy to tell are compared again in 8 px squares, if both slices have 32 rows.
-  The break's figures and columns are then those of the squares.
-- A join between two slices of one row each isn't judged.
+  Blank rows count there. The break's figures and columns are then those of the squares.
+- A join with just one row of artwork on each side isn't judged.
 - Shifts are looked for up to 64 px, or a quarter of the width if that's less. A larger one is a break.
 - A thin line between two different pictures is taken as a gutter or a panel's border, so neither a
   hairline nor a break is reported there. Lines down a slice's sides aren't reported. But a gutter of
   up to 4 px between two matching borders passes for a hairline.
-- One repeated row isn't an overlap if other rows nearby are doubled too. Rows that were compressed
-  separately may no longer be identical, and then show at most as a break.
+- One repeated row isn't an overlap if other rows nearby are doubled too, even blank ones. Rows that
+  were compressed separately may no longer be identical, and then show at most as a break.
 - A slice that's blank, or only a repeating pattern, isn't reported as repeated.
 - Slices of different widths aren't compared any further.
 - A join scores from 0 to 100. Two slices are brought together only at 30 or more, and anything within

@@ -90,8 +90,10 @@ tell, whole panels can still come out in the wrong order, and a second check wil
   across it, a blank band of five or more rows, or a whole blank slice, scores nothing. A band of 1
   to 4 rows scores nothing too, or else is left out whole, as a hairline or part of one, and the
   artwork behind it is scored. A break scores nothing either, so nothing is gained by hiding one
-  behind blank space. The proof stops at the rows that touch the join: blank rows a little further
-  off still count toward the ordinary change. Telling a thin gutter from a hairline is only tested.
+  behind blank space. Repeated artwork scores nothing if it begins and ends in blank space. The
+  proof stops at the rows that touch the join. That a gutter a little further off changes no score
+  is only tested, and a band of 1 to 4 rows there does count toward the ordinary change. Telling a
+  thin gutter from a hairline is only tested.
 - **What the advice rests on.** It comes from the score of each pair of these slices, judged as a
   join would be, and from the counting order of their printed names. How well a score reflects the
   artwork is only tested.

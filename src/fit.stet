@@ -4,7 +4,7 @@ import ./overlap { identical_rows, is_exact_overlap }
 import ./repeats { repeated_artwork }
 import ./rows {
   blurred, contrast, difference, distance, is_blank, is_one_shade, level, ordinary_change,
-  shade_tolerance,
+  ordinary_in_artwork, shade_tolerance,
 }
 import ./shift { aligned, best_offset }
 
@@ -89,7 +89,7 @@ fn compare_edges(upper: [Row], lower: [Row]) -> Fit {
   below = lower[0]
   if is_blank(above) or is_blank(below) { return :blank }
 
-  ordinary = ordinary_change(upper, lower) else return :too_thin
+  ordinary = ordinary_in_artwork(upper, lower) else return :too_thin
   change = difference(above, below)
 
   // A small shift changes less than a break does, so the search for one starts sooner.

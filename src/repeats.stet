@@ -1,7 +1,7 @@
 // Tells artwork that was uploaded twice from rows that repeat by nature.
 import ./grid { Row }
 import ./overlap { identical_rows }
-import ./rows { is_blank, nearby_changes }
+import ./rows { are_blank, nearby_changes }
 
 // The number of identical rows across a join, unless a correct cut would explain them.
 pub fn repeated_artwork(upper: [Row], lower: [Row]) -> Size? {
@@ -16,7 +16,7 @@ pub fn repeated_artwork(upper: [Row], lower: [Row]) -> Size? {
 
 // Rows are distinctive if they aren't all blank, and aren't a shorter run of rows over and over.
 pub fn is_distinctive(rows: [Row]) -> Bool {
-  if rows.all(row => is_blank(row)) { return false }
+  if are_blank(rows) { return false }
   period = rows.size - identical_rows(rows[1..], rows)
   period == rows.size or rows.size % period != 0
 }

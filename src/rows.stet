@@ -26,6 +26,11 @@ pub fn is_blank(row: [Gray]) -> Bool {
   Int(lightest) - Int(darkest) <= shade_tolerance
 }
 
+pub fn are_blank(rows: [Row]) -> Bool { rows.all(row => is_blank(row)) }
+
+// A band that's any thicker is blank space, or part of the drawing.
+pub const max_hairline_rows = 4
+
 pub fn distance(a: Gray, b: Gray) -> Gray { max(a, b) - min(a, b) }
 
 // The average distance between pixels in the same column.
@@ -85,4 +90,14 @@ pub fn nearby_changes(upper: [Row], lower: [Row]) -> List<Int> {
 pub fn ordinary_change(upper: [Row], lower: [Row]) -> Int? {
   changes = nearby_changes(upper, lower).sorted()
   changes.get(changes.size - 1 - changes.size / 6)
+}
+
+// The ordinary change in the artwork that touches a join. It stops at a gutter, whose edges would
+// pass for ordinary. A thinner blank band may be part of the drawing, as it is between dots.
+pub fn ordinary_in_artwork(upper: [Row], lower: [Row]) -> Int? {
+  depth = max_hairline_rows + 1
+  var up = 0, down = 0
+  while up < nearby_rows and not are_blank(upper[..upper.size - up].last_items(depth)) { up += 1 }
+  while down < nearby_rows and not are_blank(lower[down..].first_items(depth)) { down += 1 }
+  ordinary_change(upper.last_items(up), lower.first_items(down))
 }

@@ -2,10 +2,10 @@
 import ./fit { Fit, allowed_change, compare }
 import ./grid { Gray, Row }
 import ./overlap { is_exact_overlap }
-import ./rows { brightness, distance, is_blank, is_one_shade, ordinary_change, shade_tolerance }
-
-// A band that's any thicker is blank space, or part of the drawing.
-const max_hairline_rows = 4
+import ./rows {
+  brightness, distance, is_blank, is_one_shade, max_hairline_rows, ordinary_in_artwork,
+  shade_tolerance,
+}
 
 // How many of a line's rows are on each side of the join. Both are 0 if there's no line.
 pub data Hairline { above: Size = 0, below: Size = 0 }
@@ -104,7 +104,7 @@ fn fit_across(upper: [Row], lower: [Row], hairline: Hairline) -> Fit? {
     :too_thin | :unequal_widths(_, _) | :broken(_) => false
     :blank => line.crosses_blank_space()
     :continues(_) | :shifted(_, _) | :overlap(_, _) => {
-      allowed = allowed_change(try ordinary_change(top, bottom))
+      allowed = allowed_change(try ordinary_in_artwork(top, bottom))
       goes_on = fit is :overlap(_, _) or fit.strength() > 0
       line.all(row => line.tint(row) > allowed or (goes_on and line.wipes_out(row)))
     }
