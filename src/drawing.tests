@@ -45,6 +45,14 @@ pub fn hatched(height: Size) -> List<Row> {
   })
 }
 
+// Round dots on white paper, one in each square of `pitch` px.
+pub fn dotted(pitch: Int, diameter: Int, height: Size) -> List<Row> {
+  List.filled_by(height, y => List.filled_by(width, x => {
+    (across, down) = (2 * (x % pitch) + 1 - pitch, 2 * (y % pitch) + 1 - pitch)
+    if across * across + down * down < diameter * diameter { u16(0) } else { u16(white) }
+  }))
+}
+
 pub fn static(seed: Int, height: Size) -> List<Row> {
   var rng = random.new(seed)
   List.filled_by(height, _ => List.filled_by(width, _ => u16(rng.below(256) * level)))

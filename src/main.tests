@@ -1,6 +1,6 @@
 // These tests run the real main on a simulated machine.
 import server/scenarios { CommandResult, run_command, write_file }
-import ./drawing { artwork, flat, slid, striped_panel }
+import ./drawing { artwork, dotted, flat, slid, striped_panel }
 import ./grid { Row }
 import ./rows { level }
 
@@ -123,6 +123,14 @@ test "a hairline of one row is suspect by itself" with scenarios {
 
     Join 1 at y=10, between a and b
       hairline: 1 px at the top of b, at y=10
+    """)
+}
+
+test "a sound cut between the dots of a screentone is no hairline or overlap" with scenarios {
+  page = artwork(1, 10) + dotted(8, 5, 64) + artwork(2, 10)
+  expect_report([page[..42], page[42..]], 0, """
+    2 slices, 84 px tall. No suspect joins.
+    Not judged, at blank space: join 1.
     """)
 }
 
