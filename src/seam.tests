@@ -1,4 +1,4 @@
-import ./drawing { artwork, flat, slid, width }
+import ./drawing { artwork, dotted, flat, slid, width }
 import ./grid { white }
 
 test "a hairline is measured on each side of the join" (seed: u16, shade: u8) {
@@ -46,6 +46,26 @@ test "fine stripes are no hairline" {
   }
 
   expect examine(art[..10], art[10..]).hairline.rows() == 0
+}
+
+type Pitch = Int where 4 <= it <= 24
+type Thickness = Int where 1 <= it <= 4
+
+test "no sound cut through dots or ruled lines is a hairline or an overlap" (
+  pitch: Pitch,
+  thickness: Thickness,
+  shade: u8,
+) {
+  (height, line) = (5 * pitch, min(thickness, pitch - 2))
+  dots = dotted(pitch, pitch - line, height)
+  fading = [4, 3, 2, 1].flat_map(step => slid(dotted(pitch + 5, pitch + step, pitch + 5), step))
+  behind = each(flat(255, height), artwork(1, height))
+  ruled = List.filled_by(height, y => if y % pitch < line { flat(shade, 1)[0] } else { behind[y] })
+  page = each(dots, fading, ruled)
+  for cut in 1..page.size {
+    seam = examine(page[..cut], page[cut..])
+    expect seam.hairline.rows() == 0 and seam.fit is not :overlap(_, _)
+  }
 }
 
 test "slices of any small shape can be examined" (pixels: [u16; 36], size: u8, cut: u8) {
