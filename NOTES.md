@@ -40,6 +40,8 @@
 - A thin line between two different pictures is taken as a gutter or a panel's border, so neither a
   hairline nor a break is reported there. Lines down a slice's sides aren't reported. But a gutter of
   up to 4 px between two matching borders passes for a hairline.
+- A line isn't a hairline if another just like it is drawn within 32 rows, as in a screentone or on
+  ruled paper.
 - One repeated row isn't an overlap if other rows nearby are doubled too, even blank ones. Rows that
   were compressed separately may no longer be identical, and then show at most as a break.
 - A slice that's blank, or only a repeating pattern, isn't reported as repeated.

@@ -110,7 +110,21 @@ fn fit_across(upper: [Row], lower: [Row], hairline: Hairline) -> Fit? {
     }
   }
 
-  if is_hairline { fit } else { none }
+  if is_hairline and not line.all(row => is_drawn_nearby(row, top, bottom)) { fit } else { none }
+}
+
+// How far from a line another like it makes the two a pattern.
+const pattern_rows = 32
+
+// The paper between a screentone's dots is a thin line too, and so is a ruled line. But those come
+// round again inside a slice, where no cut could have left them.
+fn is_drawn_nearby(line: [Gray], top: [Row], bottom: [Row]) -> Bool {
+  [top.last_items(pattern_rows), bottom.first_items(pattern_rows)].any(side => {
+    bands = side.chunks_by(row => differs_visibly(row, line))
+    any at in 1..bands.size - 1 {
+      bands[at].size <= max_hairline_rows and not differs_visibly(bands[at][0], line)
+    }
+  })
 }
 
 // The rows that may be a hairline, from each slice, and the rows that touch them.

@@ -68,6 +68,12 @@ test "no sound cut through dots or ruled lines is a hairline or an overlap" (
   }
 }
 
+test "a hairline is found near a gutter, another hairline or unlike lines" {
+  (art, line) = (artwork(1, 30), flat(255, 1))
+  nearby = each(artwork(2, 3) + flat(255, 5), line, artwork(2, 3) + flat(0, 1))
+  expect examine(nearby + art[..15] + line, art[15..]).hairline == Hairline { above: 1 }
+}
+
 test "slices of any small shape can be examined" (pixels: [u16; 36], size: u8, cut: u8) {
   rows: List<Row> = pixels.chunks(1 + Int(size) % 4).map(row => copy row)
   at = 1 + Int(cut) % (rows.size - 1)
