@@ -1,7 +1,7 @@
 // These tests run the real main on a simulated machine.
 import server/scenarios { CommandResult, run_command, write_file }
-import ./drawing { artwork, dotted, flat, slid, striped_panel }
-import ./grid { Row }
+import ./drawing { artwork, dotted, flat, slid, striped_panel, width }
+import ./grid { Row, white }
 import ./rows { level }
 
 fn with_tool(scene: fn()) { scenarios.run(main, autostart: false, scene) }
@@ -156,6 +156,21 @@ test "misplaced slices get moves and a likely order" with scenarios {
       a
       b
       c
+    """)
+}
+
+test "swapped slices are found though their wrong join is an empty frame" with scenarios {
+  frame: Row = List.filled_by(width, x => u16(if x is 20 | 75 { 0 } else { white }))
+  panel = List.filled(6, frame) + artwork(1, 20) + List.filled(9, frame)
+  expect_report([panel[16..], panel[..16]], 1, """
+    2 slices, 35 px tall. No suspect joins. Some slices fit better elsewhere.
+
+    Suggested moves
+      move b to the top
+
+    Likely order (as uploaded, wherever the artwork doesn't say)
+      b
+      a
     """)
 }
 
