@@ -143,6 +143,11 @@ test "a better fit is listed exactly when the order leaves it apart" (seed: u16)
       evidence.strengths[reading[at]][reading[below]] = rng.below(101)
     }
 
+    // But any join of the upload may score what chance can give it.
+    for lower in 1..8 {
+      if rng.chance(0.3) { evidence.strengths[lower - 1][lower] = rng.between(1, 29) }
+    }
+
     if rng.chance(0.5) { rng.shuffle(edit by_name) } else { by_name = copy reading }
     advice = advise(evidence, by_name)
     order = (advice.plan else Plan.as_uploaded(8)).order
