@@ -55,8 +55,8 @@
 - Across blank space, the order is the one that moves the fewest slices that the search can find. If
   that's a tie, or half of the slices involved would move, they're left alone, and their better fits
   are listed.
-- Artwork that runs in a loop begins at whichever of its slices was uploaded first, and the fit that
-  would close the loop isn't listed.
+- Fits that run in a loop are opened at the weakest join, if it scores under 30. Otherwise they begin
+  at whichever slice was uploaded first, and the fit that would close the loop isn't listed.
 - An order fits clearly better than the names' if its joins, added up, score at least 15 more.
 - Counting order goes by the whole name as it's printed, folders included. Case and leading zeros
   only break ties, and equal names stay as uploaded.

@@ -99,7 +99,7 @@ tell, whole panels can still come out in the wrong order, and a second check wil
   artwork is only tested.
 - **Better fits.** None that's listed is already a join of the upload, and its two slices fit each
   other clearly better than either fits any other on that side. That none is left off the list is
-  only tested, on artwork that has no loops.
+  only tested, and the fit that closes a loop of good joins is left off.
 - **Counting order.** It has each name once. Where two names first differ in the value of a number,
   the lower comes first, and equal names stay as uploaded. The order of other text is only tested.
 - **Names.** A suggested order scores clearly higher than the names' counting order, unless the names'

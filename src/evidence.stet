@@ -112,16 +112,19 @@ pub spec fn is_well_linked(evidence: Evidence, chain: [Size]) -> Bool {
   }
 }
 
-// Puts each slice in one chain. Artwork that loops begins at whichever slice was uploaded first.
+// Puts each slice in one chain. A loop is opened at its weakest join, if chance could have made
+// that one. Otherwise it begins at whichever slice was uploaded first.
 pub fn Evidence.chains(self) -> List<Chain> {
   claim every chain in result { is_well_linked(self, chain) }
 
   followers = @followers()
   slices: List<Size> = List.filled_by(followers.size, slice => slice)
-  heads = slices.filter(slice => not followers.has(slice))
+  heads = slices.sorted_by(lower => {
+    if followers.find(lower) is some(upper) { min(@strengths[upper][lower], convincing) } else { 0 }
+  })
 
   var chains = List<Chain>(), is_placed = List.filled(slices.size, false)
-  for head in heads + slices {
+  for head in heads {
     var chain = List<Size>(), next: Size? = head
     while next is some(slice) and not is_placed[slice] {
       chain.push(slice)

@@ -19,6 +19,12 @@ test "the upload settles a tie, and where a loop begins" {
   expect fitting(3, [(0, 1, 70), (1, 2, 80), (2, 0, 90)]).chains() == [[0, 1, 2]]
 }
 
+test "a loop is opened at its weakest join, if that's unconvincing" {
+  expect fitting(3, [(0, 1, 29), (1, 2, 80), (2, 0, 90)]).chains() == [[1, 2, 0]]
+  expect fitting(3, [(0, 1, 29), (1, 2, 28), (2, 0, 90)]).chains() == [[2, 0, 1]]
+  expect fitting(3, [(0, 1, 30), (1, 2, 80), (2, 0, 90)]).chains() == [[0, 1, 2]]
+}
+
 test "a weak fit keeps a join together, but doesn't make a new one" {
   expect fitting(3, [(0, 1, 5), (2, 0, 29)]).chains() == [[0, 1], [2]]
   expect fitting(3, [(0, 1, 5), (2, 0, 30)]).chains() == [[2, 0, 1]]
