@@ -105,6 +105,18 @@ test "most stray slices are put back, and none in a wrong place" {
   expect left_astray <= 4
 }
 
+test "a stray that lands against an empty frame isn't taken to be in place" {
+  (seed, height, from, to) = each((10, 110, 5, 8), (13, 170, 6, 22), (16, 350, 1, 8))
+  episode = sliced(comic(seed, 12, margin: 250).rows, height)
+  var upload = copy episode
+  upload.insert(to, upload.remove(from))
+  advice = inspect(upload).advice
+  expect not advice.is_empty()
+  if advice.plan is some(plan) {
+    expect every at, slice in plan.order { upload[slice] == episode[at] }
+  }
+}
+
 test "a thin gutter between two frames can't bring slices together" {
   Comic { rows, panels } = comic(1, 2, margin: each(0, 30, 160))
   upper = rows[..panels[0].bottom] + paper(each(1..=4))
