@@ -119,6 +119,29 @@ test "names change nothing where the artwork suggests no order" (seed: u16) {
   expect advise(evidence_for(upload), by_name) == advice_for(upload)
 }
 
+test "one stray never gets a wrong order, though it lands on joins that score a little" (
+  seed: u16,
+) {
+  var rng = random.new(seed)
+  as_uploaded = Plan.as_uploaded(10).order
+  for _ in 0..20 {
+    // Each true join is clear, weak or at blank space. `upload` has each slice's true position.
+    joins: List<Strength> = List.filled_by(10, _ => [60, 60, rng.between(1, 29), 0][rng.below(4)])
+    var upload = copy as_uploaded, evidence = fitting(10, [])
+    upload.insert(rng.below(10), upload.remove(rng.below(10)))
+    for lower in 1..10 { evidence.strengths[lower - 1][lower] = rng.below(margin) }
+    for upper, position in upload {
+      if upload.find(position + 1) is some(lower) {
+        evidence.strengths[upper][lower] = joins[position]
+      }
+    }
+
+    if advise(evidence, as_uploaded).plan is some(plan) {
+      expect plan.order.map(slice => upload[slice]) == as_uploaded
+    }
+  }
+}
+
 // A plain model of the slice, if any, that clearly fits best below `upper`.
 fn best_below(strengths: [List<Strength>], upper: Size) -> Size? {
   for lower, own in strengths[upper] {
