@@ -54,7 +54,7 @@
   join would with one copy trimmed, and nothing if they begin and end in blank space.
 - Across blank space, the order is the one that moves the fewest slices that the search can find. If
   that's a tie, or half of the slices involved would move, they're left alone, and their better fits
-  are listed.
+  are listed. The same goes if the order would differ with joins that score under 15 taken as blank.
 - Fits that run in a loop are opened at the weakest join, if it scores under 30. Otherwise they begin
   at whichever slice was uploaded first, and the fit that would close the loop isn't listed.
 - An order fits clearly better than the names' if its joins, added up, score at least 15 more.

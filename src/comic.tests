@@ -111,10 +111,7 @@ test "a stray that lands against an empty frame isn't taken to be in place" {
   var upload = copy episode
   upload.insert(to, upload.remove(from))
   advice = inspect(upload).advice
-  expect not advice.is_empty()
-  if advice.plan is some(plan) {
-    expect every at, slice in plan.order { upload[slice] == episode[at] }
-  }
+  expect advice.plan is none and not advice.unsettled.is_empty()
 }
 
 test "a thin gutter between two frames can't bring slices together" {

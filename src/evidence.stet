@@ -112,6 +112,19 @@ pub spec fn is_well_linked(evidence: Evidence, chain: [Size]) -> Bool {
   }
 }
 
+// Cuts a chain at each join that scores about as well as blank space would.
+pub fn Evidence.firm_parts(self, chain: [Size]) -> List<Chain> {
+  var parts = List<Chain>(), start = 0
+  for end in 1..=chain.size {
+    if end == chain.size or @strengths[chain[end - 1]][chain[end]] < margin {
+      parts.push(copy chain[start..end])
+      start = end
+    }
+  }
+
+  parts
+}
+
 // Puts each slice in one chain. A loop is opened at its weakest join, if chance could have made
 // that one. Otherwise it begins at whichever slice was uploaded first.
 pub fn Evidence.chains(self) -> List<Chain> {

@@ -66,7 +66,7 @@ fn advise_by_artwork(evidence: Evidence) -> Advice {
   var start: Size = 0
   for chains in sections(evidence.chains()) {
     so_far = (copy accepted) else Plan.as_uploaded(evidence.slice_count())
-    proposal = arrange(chains).map(slices => with_section(so_far, start, slices))
+    proposal = settle(evidence, chains).map(slices => with_section(so_far, start, slices))
     if proposal is some(plan) and plan != so_far and plan.is_justified(evidence) {
       accepted = plan
     } else {
@@ -94,6 +94,14 @@ fn sections(chains: [Chain]) -> List<List<Chain>> {
   }
 
   groups
+}
+
+// A weak join may be a true one, or just where a stray landed. So an order is only settled if it
+// comes out the same both ways.
+fn settle(evidence: Evidence, section: [Chain]) -> List<Size>? {
+  slices = try arrange(section)
+  parts = section.flat_map(chain => evidence.firm_parts(chain))
+  if parts.size == section.size or arrange(parts) == slices { slices } else { none }
 }
 
 // Strings the chains together, moving one at a time for as long as that leaves more slices in
