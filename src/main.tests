@@ -1,6 +1,6 @@
 // These tests run the real main on a simulated machine.
 import server/scenarios { CommandResult, run_command, write_file }
-import ./drawing { artwork, dotted, flat, slid, striped_panel, width }
+import ./drawing { artwork, dotted, flat, hatched, slid, striped_panel, width }
 import ./grid { Row, white }
 import ./rows { level }
 
@@ -88,6 +88,13 @@ test "a slice that's uploaded twice is found at any distance, unless it's blank"
 
     Repeated slices
       c at y=28 is identical to a at y=0
+    """)
+}
+
+test "a long patterned background isn't a repeated slice" with scenarios {
+  page = hatched(120)
+  expect_report([page[..30], page[30..60], page[60..90], page[90..]], 0, """
+    4 slices, 120 px tall. No suspect joins.
     """)
 }
 
