@@ -72,3 +72,13 @@ test "a sound episode gets no advice, whatever it draws more than once" (seed: u
 
   expect inspect(cut_anywhere(edit rng, page + flat(255, 5))).advice.is_empty()
 }
+
+type Period = Int where 1 <= it <= 20
+
+test "a slice counts as repeated unless it's one pattern twice or more" (period: Period, size: u8) {
+  tile = artwork(1, period)
+  rows = List.filled_by(1 + Int(size) % 60, y => tile[y % period])
+  slice = Slice { name: "slice", grid: Grid { rows } }
+  is_pattern = rows.size >= 2 * period
+  expect find_duplicates([slice, slice]).is_empty() == is_pattern
+}
