@@ -44,7 +44,7 @@
   ruled paper.
 - One repeated row isn't an overlap if other rows nearby are doubled too, even blank ones. Rows that
   were compressed separately may no longer be identical, and then show at most as a break.
-- A slice that's blank, or only a repeating pattern, isn't reported as repeated.
+- A slice that's blank, or only the same rows twice or more, isn't reported as repeated.
 - Slices of different widths aren't compared any further.
 - A join scores from 0 to 100. Two slices are brought together only at 30 or more, and anything within
   15 of the best "fits about as well". A shifted join scores half. Frames and margins, in the outer

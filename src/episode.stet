@@ -8,7 +8,7 @@ import ./grid { Grid, Row }
 import ./order { Advice, advise }
 import ./overlap { is_exact_overlap }
 import ./plan { is_sound }
-import ./repeats { is_distinctive }
+import ./repeats { is_background }
 import ./seam { Hairline, Seam, examine }
 
 pub data Slice { name: Text, grid: Grid }
@@ -137,7 +137,7 @@ fn find_duplicates(slices: [Slice]) -> List<Duplicate> {
   var duplicates = List<Duplicate>()
   for again, slice in slices {
     first = slices[..again].find_where(earlier => earlier.grid == slice.grid) else continue
-    if is_distinctive(slice.grid.rows) { duplicates.push(Duplicate { first, again }) }
+    if not is_background(slice.grid.rows) { duplicates.push(Duplicate { first, again }) }
   }
 
   duplicates

@@ -15,11 +15,17 @@ pub fn repeated_artwork(upper: [Row], lower: [Row]) -> Size? {
 }
 
 // Rows are distinctive if they aren't all blank, and aren't a shorter run of rows over and over.
-pub fn is_distinctive(rows: [Row]) -> Bool {
+// A pattern that stops partway through its run counts, since a correct cut keeps it in step.
+fn is_distinctive(rows: [Row]) -> Bool {
   if are_blank(rows) { return false }
-  period = rows.size - identical_rows(rows[1..], rows)
+  period = period_of(rows)
   period == rows.size or rows.size % period != 0
 }
+
+// Whether a slice is only blank space or a pattern, so that a sound episode may have it twice.
+pub fn is_background(rows: [Row]) -> Bool { are_blank(rows) or 2 * period_of(rows) <= rows.size }
+
+fn period_of(rows: [Row]) -> Int { rows.size - identical_rows(rows[1..], rows) }
 
 // Whether the repeated rows come round a third time, counting both above and below, as the rows of
 // a screentone do.
