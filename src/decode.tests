@@ -8,6 +8,10 @@ test "each format gives the same grid" {
   expect decode(concat(["P5 2 2 65535\n", [0, 0, 10, 10, 32, 32, 255, 255]])) == expected
 }
 
+test "a row of text may end in a lone carriage return" {
+  expect decode("0 10\r32 255\r") == decode("0 10\n32 255\n")
+}
+
 test "raw pixels may look like white space or a comment" {
   expect decode("P5 3 1 255\n\n #") == decode("10 32 35")
 }
