@@ -55,9 +55,10 @@ test "a PGM picture is refused wherever it's cut, unless no pixel is lost" (
 }
 
 test "text that's cut never gives a wrong pixel, or part of a later row" (values: [[u8; 2]; 3]) {
-  line_end = each("\n", "\r\n")
+  line_end = each("\n", "\r\n", "\r")
   file = values.map(row => "{row[0]} {row[1]}{line_end}").join("")
   whole = decode(file).rows
+  expect whole == values.map(row => row.map(value => u16(value) * 257))
   for size in 0..file.size {
     rows = (decode(file[..size]) catch _ { continue }).rows
     expect rows == whole[..rows.size] or rows == [whole[0][..1]]
