@@ -32,6 +32,7 @@ type Length = Int where 1 <= it
 type Header { width: Length, height: Length, max_value: MaxValue }
 
 const text_max_value = 255
+const line_breaks = ascii_set("\r\n")
 
 pub fn decode(file: [u8]) -> Grid {
   var words = Words { rest: file }
@@ -146,7 +147,7 @@ fn raw_pgm(header: Header, raster: [u8]) -> Grid {
 
 fn text_grid(text: Str) -> Grid {
   var rows = List<Row>(), is_open = false
-  for line in text.trim_prefix("\u{feff}").lines() {
+  for line in text.trim_prefix("\u{feff}").split_in(line_breaks) {
     var words = Words { rest: line.bytes }, row = List<Gray>()
     is_open = false
     while words.next() is some(word) {
@@ -169,6 +170,6 @@ fn text_grid(text: Str) -> Grid {
   }
 
   if rows.is_empty() { fail Problem.no_pixels }
-  if is_open and not text.ends_with("\n") { fail Problem.open_number }
+  if is_open { fail Problem.open_number }
   Grid { rows }
 }
