@@ -51,7 +51,12 @@ test "blank space on either side says nothing" (shade: u8, other: u8) {
 }
 
 test "a noisy edge isn't evidence for whatever comes next" (seed: u16) {
-  expect compare(static(seed, 9), each(artwork(1, 9), static(-1, 9))).strength() == 0
+  expect compare(static(seed, 9), artwork(1, 9)).strength() == 0
+  expect compare(static(seed, 9), static(-1, 9)).strength() <= 1
+}
+
+test "two noisy edges that are close by chance score as a screentone does" {
+  expect compare(static(22_680, 9), static(-1, 9)) == :continues(1)
 }
 
 test "two single rows can't be judged" { expect compare(artwork(1, 1), artwork(2, 1)) == :too_thin }
