@@ -1,6 +1,19 @@
 # Notes
 
 ## Open questions
+- **Should moving the fewest slices decide which panel comes first?** Taken as yes. But if two or
+  three slices stray together and the names don't help, about 1 in 10 or 1 in 5 such episodes of
+  generated line art gets a wrong order. The other way is to list only the better fits whenever
+  panels would pass each other, so that far fewer orders are suggested.
+- **Should a PNG or JPEG among a folder's slices be refused?** Taken as no, since it may be a cover.
+  So a slice that wasn't converted is passed over in silence, and between gutters nothing shows it.
+- **Is a thin line between two different pictures suspect?** Taken as no, since it may be a gutter or
+  a border. So a slice with a hairline hides a missing strip behind it, and the join is listed as not
+  judged. Reporting it would flag every cut at a thin gutter.
+- **Is a patterned or graded gutter blank space?** Taken as no. So an episode that begins and ends in
+  one can be told that its first slice fits after its last.
+- **Is a sound cut along a drawn edge acceptable as a break?** Taken as yes. In pixel art that's
+  enlarged 8 times, that can be every cut. Allowing for it would hide more missing strips.
 - **Which files are "plain grids of gray values"?** Taken to be PGM pictures, and text files with a
   row of numbers on each line. PNG and JPEG have to be converted first.
 - **Is text whole if it ends in a number, with no line break?** Taken as yes, unless that number is
@@ -9,7 +22,8 @@
 - **Is artwork that stops dead against blank space suspect?** Taken as no, since a panel may end
   exactly at a cut. So a strip that's missing beside blank space isn't found.
 - **Do identical rows always count as an overlap?** Taken as no. Blank space, upright lines and
-  regular patterns repeat across a correct cut too, so they alone aren't reported.
+  regular patterns repeat across a correct cut too, so they alone aren't reported. A pattern that's
+  out of step is reported, with all its identical rows, though far fewer may be repeated or missing.
 - **Can the names' order hold up just one part of an episode?** Taken as no. Whole orders are
   weighed, so if the names' order wins back in one part what it loses in another, no move is
   suggested in either.
@@ -60,4 +74,6 @@
 - An order fits clearly better than the names' if its joins, added up, score at least 15 more.
 - Counting order goes by the whole name as it's printed, folders included. Case and leading zeros
   only break ties, and equal names stay as uploaded.
-- In a folder, hidden files and files with other endings are passed over.
+- In a folder, hidden files and files with other endings are passed over, and a link that leads out of
+  it is refused.
+- A row of text may end in LF, CR LF or CR.

@@ -36,7 +36,7 @@ Join 3 at y=26, between example/3.txt and example/4.txt
 
 Join 4 at y=34, between example/4.txt and example/5.txt
   break: at x=0-15, so a strip may be missing or out of order
-    the rows differ by 55.1 gray levels on average, against 7.1 nearby
+    the rows differ by 55.1 gray levels on average, against 7.0 nearby
 
 Join 5 at y=43, between example/5.txt and example/6.txt
   hairline: 1 px at the bottom of example/5.txt, at y=42
@@ -69,13 +69,15 @@ be made.
 A join that touches blank space says nothing about the order, so a strip that's missing there isn't
 found. The report names those joins. Screentone, grain and very sparse line art can hide a break or a
 small shift, and a correct cut along a drawn edge can look like a break. Two patches of the same
-screentone can, rarely, pass for neighbors. NOTES.md has the exact rules.
+screentone can, rarely, pass for neighbors, and so can two lone strokes in the same columns. NOTES.md
+has the exact rules.
 
 Before an order is suggested, it's weighed against the counting order of the slices' names, since
 `seams *.txt` lists them as 1, 10, 11, 2, 3. If the names' order differs from both that order and
 the upload, and fits about as well or better, there are no moves and no likely order. The report
 lists every better fit, and ends with the names' order. Where neither the artwork nor the names
-tell, whole panels can still come out in the wrong order, and a second check will pass them.
+tell, whole panels can still come out in the wrong order, and a second check will pass them. That's
+rare for one stray slice, but not for several that strayed together, so look over a suggested order.
 
 ## What's proved and what's tested
 
@@ -129,8 +131,9 @@ search finds an order which passes is only tested.
 ### Only tested
 
 Choosing a folder's files, and finding breaks, shifts, hairlines, overlaps and repeated slices, are
-only tested, and all the pictures are generated. On framed line art with gutters, 800 px wide, the
-tests fail if any of these counts grows:
+only tested. So is leaving a sound episode alone when it reuses a panel or has a screentone, and
+whether a suggested order is the true one. All the pictures are generated. On framed line art with
+gutters, 800 px wide, the tests fail if any of these counts grows:
 
 | Mistake | Cases |
 |-|-|
