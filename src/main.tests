@@ -427,3 +427,126 @@ test "the names' order isn't given if no order would have been suggested" with s
       2.txt fits just after 1.txt
     """)
 }
+
+fn rows_of(text: Str) -> List<Row> {
+  text.lines()
+    .map(line => line.words().map(gray => u16((gray.to_int() else panic("no gray")) * level)))
+}
+
+const waves = rows_of("""
+  128 198 88 215 215 84 203 139 206 74 208 206
+  133 195 83 217 213 91 207 130 210 82 204 211
+  139 191 77 218 210 98 211 121 213 90 198 214
+  144 186 72 218 207 105 214 113 216 99 191 217
+  149 182 67 218 203 113 216 105 217 108 184 218
+  155 177 63 217 199 120 217 97 218 117 176 218
+  160 172 59 216 194 128 218 89 218 127 167 217
+  165 167 55 215 189 136 218 81 217 136 158 214
+  170 161 51 212 184 143 217 74 214 146 148 211
+  174 156 48 210 178 151 216 67 212 155 138 206
+  179 150 46 207 172 158 214 61 208 164 129 200
+  183 145 43 203 165 165 211 56 203 172 119 194
+  187 139 41 199 159 172 207 51 198 180 109 186
+  191 133 40 195 152 179 203 47 192 187 99 178
+  195 127 39 190 145 185 198 44 185 194 90 169
+  198 121 38 185 138 190 193 41 178 200 81 160
+  202 115 38 180 131 196 187 39 170 205 73 150
+  205 110 38 174 123 200 181 38 162 210 66 140
+  207 104 39 169 116 205 174 38 154 213 59 129
+  210 98 40 162 109 208 167 39 145 216 53 119
+  212 93 42 156 102 212 159 40 136 217 48 109
+  214 88 44 150 95 214 152 42 127 218 44 99
+  215 83 46 143 89 216 144 45 118 218 41 89
+  216 78 49 136 82 217 136 49 109 216 39 80
+  217 73 52 130 76 218 128 53 101 214 38 72
+  218 68 56 123 71 218 120 58 92 211 38 64
+  218 64 60 116 65 217 112 64 84 206 40 57
+  218 60 64 109 60 216 104 70 76 201 42 51
+  217 56 68 103 56 214 96 77 69 195 45 46
+  217 53 73 96 52 211 89 85 63 189 50 43
+  216 50 78 90 48 208 82 92 57 181 55 40
+  214 47 84 84 45 204 75 100 52 173 61 38
+  213 45 89 78 43 200 68 108 47 165 68 38
+  211 43 95 73 41 195 63 117 44 156 76 39
+  208 41 101 68 39 190 57 125 41 147 84 41
+  206 40 107 63 38 184 53 134 39 138 93 44
+  203 39 113 58 38 178 49 142 38 128 102 48
+  200 38 120 54 38 172 45 151 38 119 112 54
+  196 38 126 51 39 165 42 159 39 110 122 60
+  193 38 132 47 41 158 40 167 41 101 132 67
+  """)
+
+const other_waves = rows_of("""
+  151 56 184 40 76 91 53 215 90 42 205 154
+  146 60 189 42 83 84 58 217 99 40 210 164
+  141 64 194 44 89 77 63 218 107 39 213 173
+  135 68 198 46 95 71 69 218 116 38 216 182
+  130 73 202 50 102 65 76 217 125 38 218 190
+  125 77 205 53 109 60 83 216 134 40 218 197
+  119 82 208 57 116 55 90 214 143 42 217 203
+  114 88 211 61 124 51 97 211 152 46 216 208
+  """)
+
+// Blank rows as wide as the waves.
+fn band(shade: u8, height: Size) -> List<Row> { flat(shade, height).map(row => copy row[..12]) }
+
+test "a thin line doesn't hide a missing strip" with scenarios {
+  expect_named_report("1.txt 2.txt", [waves[..8] + band(255, 1), waves[24..32]], 1, """
+    2 slices, 17 px tall. 1 suspect join.
+
+    Join 1 at y=9, between 1.txt and 2.txt
+      thin line: 1 px at y=8, between different pictures, so a strip may be missing
+    """)
+}
+
+test "a thin line has up to 4 rows, counting both sides of the join" with scenarios {
+  slices = [
+    waves[..8] + band(0, 3),
+    band(0, 1) + waves[24..32] + band(255, 3),
+    band(255, 2) + other_waves,
+  ]
+  expect_named_report("1.txt 2.txt 3.txt", slices, 1, """
+    3 slices, 33 px tall. 1 suspect join.
+    Not judged, at blank space: join 2.
+
+    Join 1 at y=11, between 1.txt and 2.txt
+      thin line: 4 px at y=8-11, between different pictures, so a strip may be missing
+    """)
+}
+
+test "a thin line isn't suspect if one like it is drawn nearby" with scenarios {
+  ruled = waves[..4] + band(255, 1) + waves[5..16] + band(255, 1)
+  expect_named_report("1.txt 2.txt", [ruled, waves[32..]], 0, """
+    2 slices, 25 px tall. No suspect joins.
+    Not judged, at blank space: join 1.
+    """)
+}
+
+test "a line at the end of every slice excuses no other, and changes no move" with scenarios {
+  lined = [0, 16, 8, 24].map(top => waves[top..top + 8] + band(255, 1))
+  expect_named_report("1.txt 2.txt 3.txt 4.txt 5.txt", lined + [copy waves[32..]], 1, """
+    5 slices, 44 px tall. 4 suspect joins. Some slices fit better elsewhere.
+
+    Join 1 at y=9, between 1.txt and 2.txt
+      thin line: 1 px at y=8, between different pictures, so a strip may be missing
+
+    Join 2 at y=18, between 2.txt and 3.txt
+      thin line: 1 px at y=17, between different pictures, so a strip may be missing
+
+    Join 3 at y=27, between 3.txt and 4.txt
+      thin line: 1 px at y=26, between different pictures, so a strip may be missing
+
+    Join 4 at y=36, between 4.txt and 5.txt
+      hairline: 1 px at the bottom of 4.txt, at y=35
+
+    Suggested moves
+      move 3.txt to just after 1.txt
+
+    Likely order (as uploaded, wherever the artwork doesn't say)
+      1.txt
+      3.txt
+      2.txt
+      4.txt
+      5.txt
+    """)
+}
