@@ -9,7 +9,8 @@ import ./order { Advice, advise }
 import ./overlap { is_exact_overlap }
 import ./plan { is_sound }
 import ./repeats { is_background }
-import ./seam { Hairline, Seam, examine }
+import ./rows { is_one_shade }
+import ./seam { Hairline, Seam, examine, has_twin_nearby }
 
 pub data Slice { name: Text, grid: Grid }
 
@@ -110,6 +111,28 @@ pub fn inspect(slices: [Slice]) -> Findings {
       evidence.gather(slices.map(slice => slice.grid.rows[..])),
       counting_order(slices.map(slice => slice.printed_name())),
     ),
+  }
+}
+
+// A blank line of up to 4 px, shared between two slices in any way, never lets a break pass as
+// sound, unless one like it is drawn nearby.
+pub proof fn thin_line_hides_no_break(slices: [Slice], at: Size, above: Size, below: Size) {
+  require at + 1 < slices.size
+
+  spec upper = slices[at].grid.rows
+  spec lower = slices[at + 1].grid.rows
+
+  require 1 <= above + below <= 4, above < upper.size, below < lower.size
+  require every y in upper.size - above..upper.size { is_one_shade(upper[y]) }
+  require every y in 0..below { is_one_shade(lower[y]) }
+
+  spec top = upper[..upper.size - above]
+  spec bottom = lower[below..]
+
+  require any row in upper[top.size..] + lower[..below] { not has_twin_nearby(row, top, bottom) }
+
+  claim if examine(top, bottom) returns behind and behind.fit is :broken(_) {
+    if inspect(slices) returns found { found.joins[at].is_suspect() and not found.is_clean() }
   }
 }
 

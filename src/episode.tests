@@ -82,3 +82,17 @@ test "a slice counts as repeated unless it's one pattern twice or more" (period:
   is_pattern = rows.size >= 2 * period
   expect find_duplicates([slice, slice]).is_empty() == is_pattern
 }
+
+fn inspect_pair(upper: [Row], lower: [Row]) -> Findings {
+  inspect([upper, lower].map(rows => Slice { name: "slice", grid: Grid { rows } }))
+}
+
+test "only a blank band of five or more rows hides a missing strip" (seed: u16, shades: (u8, u8)) {
+  art = artwork(seed, 30)
+  for above in 0..=5 {
+    for below in 0..=5 {
+      found = inspect_pair(art[..10] + flat(shades.0, above), flat(shades.1, below) + art[20..])
+      expect found.is_clean() == (above + below >= 5)
+    }
+  }
+}

@@ -116,6 +116,25 @@ fn fit_across(upper: [Row], lower: [Row], hairline: Hairline) -> Fit? {
 // How far from a line another like it makes the two a pattern.
 const pattern_rows = 32
 
+spec fn looks_like(row: [Gray], line: [Gray]) -> Bool {
+  every x in 0..min(row.size, line.size) { (Int(row[x]) - Int(line[x])).abs() <= shade_tolerance }
+}
+
+// From 1 to 4 rows look like the line, between two rows that don't.
+spec fn has_line_like(line: [Gray], rows: [Row]) -> Bool {
+  any start in 1..rows.size {
+    any end in start + 1..min(start + 5, rows.size) {
+      not looks_like(rows[start - 1], line)
+        and not looks_like(rows[end], line)
+        and every y in start..end { looks_like(rows[y], line) }
+    }
+  }
+}
+
+pub spec fn has_twin_nearby(line: [Gray], top: [Row], bottom: [Row]) -> Bool {
+  has_line_like(line, top.last_items(32)) or has_line_like(line, bottom.first_items(32))
+}
+
 // The paper between a screentone's dots is a thin line too, and so is a ruled line. But those come
 // round again inside a slice, where no cut could have left them.
 fn is_drawn_nearby(line: [Gray], top: [Row], bottom: [Row]) -> Bool {
