@@ -7,9 +7,6 @@
   panels would pass each other, so that far fewer orders are suggested.
 - **Should a PNG or JPEG among a folder's slices be refused?** Taken as no, since it may be a cover.
   So a slice that wasn't converted is passed over in silence, and between gutters nothing shows it.
-- **Is a thin line between two different pictures suspect?** Taken as no, since it may be a gutter or
-  a border. So a slice with a hairline hides a missing strip behind it, and the join is listed as not
-  judged. Reporting it would flag every cut at a thin gutter.
 - **Is a patterned or graded gutter blank space?** Taken as no. So an episode that begins and ends in
   one can be told that its first slice fits after its last.
 - **Is a sound cut along a drawn edge acceptable as a break?** Taken as yes. In pixel art that's
@@ -40,6 +37,9 @@
 8. No order is suggested if a different counting order of the names, other than the upload, fits
    about as well or better.
 9. Names alone never cause a move, or block one that fits clearly better than their order.
+10. A blank line of up to 4 px at a join never lets a break pass as sound, unless one like it is
+    drawn nearby.
+11. Reporting a thin line changes no score, move, likely order or better fit.
 
 ## Other rules that a user would notice
 - A row is blank if its grays are within 8 levels of each other, in any shade. The outer 1/200 of the
@@ -51,11 +51,15 @@
   Blank rows count there. The break's figures and columns are then those of the squares.
 - A join with just one row of artwork on each side isn't judged.
 - Shifts are looked for up to 64 px, or a quarter of the width if that's less. A larger one is a break.
-- A thin line between two different pictures is taken as a gutter or a panel's border, so neither a
-  hairline nor a break is reported there. Lines down a slice's sides aren't reported. But a gutter of
-  up to 4 px between two matching borders passes for a hairline.
-- A line isn't a hairline if another just like it is drawn within 32 rows, as in a screentone or on
-  ruled paper.
+- A thin line is all the blank rows that touch a join, and needs artwork behind it in both slices. A
+  join that has a hairline or an overlap gets no thin line. Nor does one that would have a hairline,
+  a shift or an overlap without those rows, since that's no break.
+- Lines down a slice's sides aren't reported. A gutter of up to 4 px between two matching borders
+  passes for a hairline.
+- A line isn't a hairline or a thin line if another just like it is drawn within 32 rows, as in a
+  screentone or on ruled paper. That one has 1 to 4 rows, and a different row on each side of it, all
+  within those 32 rows of one slice. So one at a slice's far end doesn't count. A line of several
+  shades needs one for each.
 - One repeated row isn't an overlap if other rows nearby are doubled too, even blank ones. Rows that
   were compressed separately may no longer be identical, and then show at most as a break.
 - A slice that's blank, or only the same rows twice or more, isn't reported as repeated.

@@ -63,14 +63,18 @@ be made.
 | overlap | The same rows end one slice and begin the next. |
 | shift | The artwork continues, but to one side. |
 | hairline | A line of up to 4 px cuts across a picture that goes on behind it. |
+| thin line | From 1 to 4 blank rows touch the join, and without them it would be a break. |
 | width | The two slices have different widths. |
 | repeated slice | Two slices, anywhere in the episode, have the same pixels. |
 
-A join that touches blank space says nothing about the order, so a strip that's missing there isn't
-found. The report names those joins. Screentone, grain and very sparse line art can hide a break or a
-small shift, and a correct cut along a drawn edge can look like a break. Two patches of the same
-screentone can, rarely, pass for neighbors, and so can two lone strokes in the same columns. NOTES.md
-has the exact rules.
+A join that touches blank space says nothing about the order. A strip that's missing there is only
+found behind a thin line, and the report names the other such joins as not judged. The pixels can't
+tell a thin line from a sound cut at a very thin gutter, so those cuts are flagged too. A line isn't
+reported if one just like it is drawn nearby, as on ruled paper.
+
+Screentone, grain and very sparse line art can hide a break or a small shift, and a correct cut along
+a drawn edge can look like a break. Two patches of the same screentone can, rarely, pass for
+neighbors, and so can two lone strokes in the same columns. NOTES.md has the exact rules.
 
 Before an order is suggested, it's weighed against the counting order of the slices' names, since
 `seams *.txt` lists them as 1, 10, 11, 2, 3. If the names' order differs from both that order and
@@ -96,9 +100,13 @@ rare for one stray slice, but not for several that strayed together, so look ove
   proof stops at the rows that touch the join. That a gutter a little further off changes no score
   is only tested, and a band of 1 to 4 rows there does count toward the ordinary change. Telling a
   thin gutter from a hairline is only tested.
+- **Thin lines.** If a join would be a break without the 1 to 4 blank rows that touch it, it's suspect
+  and the episode doesn't pass, unless a line like them is drawn nearby. A reported thin line has the
+  size and range of the whole blank band, and a break behind it. That a line nearby does excuse it is
+  only tested, as is finding the break itself.
 - **What the advice rests on.** It comes from the score of each pair of these slices, judged as a
-  join would be, and from the counting order of their printed names. How well a score reflects the
-  artwork is only tested.
+  join would be, and from the counting order of their printed names. A join with a thin line scores
+  nothing, like any blank one. How well a score reflects the artwork is only tested.
 - **Better fits.** None that's listed is already a join of the upload, and its two slices fit each
   other clearly better than either fits any other on that side. That none is left off the list is
   only tested, and the fit that closes a loop of good joins is left off.
@@ -108,9 +116,9 @@ rare for one stray slice, but not for several that strayed together, so look ove
   order is that same order or the upload. Names never cause a move. The order that the artwork alone
   gives is still suggested if it scores clearly higher than theirs, or if theirs is that same order
   or the upload.
-- **The report.** It has every overlap, hairline, repeated slice, move, order and better fit that was
-  found, under the right names. Its summary, its other lines and their order are only tested. Two
-  slices whose names print alike can't be told apart in it.
+- **The report.** It has every overlap, hairline, thin line, repeated slice, move, order and better
+  fit that was found, under the right names. Its summary, its other lines and their order are only
+  tested. Two slices whose names print alike can't be told apart in it.
 - **Files.** There's no report if a file couldn't be read or was refused. A PGM picture gets the size
   that was read from its header, and a P5 file has just that many pixels. Reading the header and the
   values, and noticing a cut in a P2 or text file, are only tested, on files cut at every byte.
@@ -139,6 +147,7 @@ gutters, 800 px wide, the tests fail if any of these counts grows:
 |-|-|
 | A sound cut is called a break | 21 of 2,851 |
 | A missing strip of 3, 10 or 40 rows isn't called a break | 106 of 301, 45 of 293, 7 of 258 |
+| A white line hides a missing strip of 40 rows that's found without it | none |
 | A shift of 2, 5 or 20 px isn't measured | 22, 8 and 9, each of 304 |
 | A white hairline isn't found | 3 of 304 |
 | An overlap of 10 or 40 rows isn't counted | none |

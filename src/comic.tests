@@ -2,10 +2,10 @@
 // these tests hold the mistakes to today's count. Lower a limit when the checker gets better.
 import random
 import ./drawing { slid }
-import ./episode { Join, Slice, inspect }
+import ./episode { Slice, inspect, inspect_join }
 import ./grid { Grid, Row }
 import ./line_art { Comic, border, comic, paper }
-import ./seam { Hairline, examine }
+import ./seam { Hairline, ThinLine, examine }
 
 // Every seventh cut that has `depth` more rows of the same panel's inside below it.
 fn cuts_in_panels(drawn: Comic, depth: Size) -> List<Size> {
@@ -21,7 +21,7 @@ test "few sound cuts are suspect, and none in a gutter" {
   Comic { rows, panels } = comic(1, 8)
   var suspects = List<Size>()
   for y in 1..rows.size {
-    if (Join { y, seam: examine(rows[..y], rows[y..]) }).is_suspect() { suspects.push(y) }
+    if inspect_join(rows[..y], rows[y..], y).is_suspect() { suspects.push(y) }
   }
 
   expect rows.size == 2852 and suspects.size <= 21
@@ -36,6 +36,16 @@ test "most strips that are missing from a panel are found" {
     unseen =
       cuts.count(y => examine(drawn.rows[..y], drawn.rows[y + missing..]).fit is not :broken(_))
     expect cuts.size == cut_count and unseen <= limit
+  }
+}
+
+test "a white line hides no missing strip that's found without it" {
+  drawn = comic(1, 8)
+  for y in cuts_in_panels(drawn, 40) {
+    (upper, lower) = (drawn.rows[y - 40..y], drawn.rows[y + 40..])
+    is_break = examine(upper, lower).fit is :broken(_)
+    join = inspect_join(upper + paper(1), lower, y)
+    expect (join.thin_line == ThinLine { above: 1, below: 0 }) == is_break
   }
 }
 

@@ -10,14 +10,14 @@ import ./overlap { is_exact_overlap }
 import ./plan { is_sound }
 import ./repeats { is_background }
 import ./rows { is_one_shade }
-import ./seam { Hairline, Seam, examine, has_twin_nearby }
+import ./seam { Hairline, Seam, ThinLine, examine, find_thin_line, has_twin_nearby, is_whole_band }
 
 pub data Slice { name: Text, grid: Grid }
 
 pub fn Slice.printed_name(self) -> Text { printf.replace_control_chars(@name) }
 
 // Join i is between slices i and i + 1. y is the first row below it, in the whole picture.
-pub data Join { y: Int, seam: Seam }
+pub data Join { y: Int, seam: Seam, thin_line: ThinLine? }
 
 // Two slices with the same pixels, by their positions in the upload.
 pub data Duplicate { first: Size, again: Size }
@@ -25,11 +25,12 @@ pub data Duplicate { first: Size, again: Size }
 pub data Findings { height: Int, joins: List<Join>, duplicates: List<Duplicate>, advice: Advice }
 
 pub fn Join.is_suspect(self) -> Bool {
-  // No overlap or hairline that was found is kept from the editor.
+  // No overlap, hairline or thin line that was found is kept from the editor.
   claim result or (@seam.fit is not :overlap(_, _) and @seam.hairline == Hairline {})
+  claim result or @thin_line is none
 
   match @seam.fit {
-    :blank | :too_thin | :continues(_) => @seam.hairline.rows() > 0
+    :blank | :too_thin | :continues(_) => @seam.hairline.rows() > 0 or @thin_line is not none
     :unequal_widths(_, _) | :shifted(_, _) | :overlap(_, _) | :broken(_) => true
   }
 }
@@ -73,7 +74,19 @@ pub fn inspect(slices: [Slice]) -> Findings {
   claim every at, slice in slices { shows_at(picture, result.top_of(at), slice.grid.rows) }
   claim every at, join in result.joins {
     (upper, lower) = (slices[at].grid.rows, slices[at + 1].grid.rows)
-    join.seam == examine(upper, lower) and is_located(picture, upper, lower, join)
+    examine(upper, lower) returns _
+      and join.seam == examine(upper, lower)
+      and is_located(picture, upper, lower, join)
+  }
+
+  // A thin line is looked for at just the blank joins that have no hairline.
+  claim every at, join in result.joins {
+    (upper, lower) = (slices[at].grid.rows, slices[at + 1].grid.rows)
+    if join.seam.fit is :blank and join.seam.hairline.rows() == 0 {
+      find_thin_line(upper, lower) returns _ and join.thin_line == find_thin_line(upper, lower)
+    } else {
+      join.thin_line is none
+    }
   }
 
   claim every pair in result.duplicates {
@@ -134,6 +147,16 @@ pub proof fn thin_line_hides_no_break(slices: [Slice], at: Size, above: Size, be
   claim if examine(top, bottom) returns behind and behind.fit is :broken(_) {
     if inspect(slices) returns found { found.joins[at].is_suspect() and not found.is_clean() }
   }
+
+  if examine(top, bottom) returns behind and behind.fit is :broken(_) {
+    line = ThinLine { above, below }
+    prove is_whole_band(upper, lower, line)
+    prove if find_thin_line(upper, lower) returns found { found == line }
+    prove is_one_shade(upper[upper.size - 1]) or is_one_shade(lower[0])
+    prove if examine(upper, lower) returns seam and seam.hairline.rows() == 0 {
+      seam.fit is :blank | :unequal_widths(_, _) | :overlap(_, _)
+    }
+  }
 }
 
 fn inspect_joins(slices: [Slice]) -> List<Join> {
@@ -144,16 +167,23 @@ fn inspect_joins(slices: [Slice]) -> List<Join> {
   }
 
   claim every at, join in result {
-    join.seam == examine(slices[at].grid.rows, slices[at + 1].grid.rows)
+    (upper, lower) = (slices[at].grid.rows, slices[at + 1].grid.rows)
+    inspect_join(upper, lower, join.y) returns _ and join == inspect_join(upper, lower, join.y)
   }
 
   var joins = List<Join>(), y = 0
   for at in 0..slices.size - 1 {
     y += slices[at].grid.height()
-    joins.push(Join { y, seam: examine(slices[at].grid.rows, slices[at + 1].grid.rows) })
+    joins.push(inspect_join(slices[at].grid.rows, slices[at + 1].grid.rows, y))
   }
 
   joins
+}
+
+pub fn inspect_join(upper: [Row], lower: [Row], y: Int) -> Join {
+  seam = examine(upper, lower)
+  is_only_blank = seam.fit is :blank and seam.hairline.rows() == 0
+  Join { y, seam, thin_line: if is_only_blank { find_thin_line(upper, lower) } else { none } }
 }
 
 fn find_duplicates(slices: [Slice]) -> List<Duplicate> {

@@ -4,6 +4,7 @@ import ./fit { Fit }
 import ./order { Link }
 import ./plan { Move, Plan }
 import ./rows { level }
+import ./seam { ThinLine }
 
 pub fn write(slices: [Slice], findings: Findings) -> Text {
   claim every lines in contents(slices.map(slice => slice.printed_name()), findings) {
@@ -72,7 +73,7 @@ fn summary(names: [Text], findings: Findings) -> List<Text> {
 fn joins_with(joins: [Join], wanted: Fit) -> Text? {
   var numbers = List<Text>()
   for at, join in joins {
-    if join.seam.fit == wanted { numbers.push("{at + 1}") }
+    if join.seam.fit == wanted and join.thin_line is none { numbers.push("{at + 1}") }
   }
 
   if numbers.is_empty() { return none }
@@ -85,7 +86,7 @@ spec fn rows_from(y: Int, count: Int) -> [u8] {
 }
 
 fn suspect_join(names: [Text], findings: Findings, at: Size) -> List<Text> {
-  // These are the ranges that `episode.inspect` proves to hold the hairline and the repeated rows.
+  // These are the ranges that `episode.inspect` proves to hold a line or the repeated rows.
   spec y = findings.joins[at].y
   spec thin = findings.joins[at].seam.hairline
   claim result[0] == "Join {at + 1} at y={y}, between {names[at]} and {names[at + 1]}"
@@ -99,6 +100,15 @@ fn suspect_join(names: [Text], findings: Findings, at: Size) -> List<Text> {
     line.bytes
       == "  hairline: {thin.below} px at the top of {names[at + 1]}, at ".bytes
         + rows_from(y, thin.below)
+  }
+
+  claim if findings.joins[at].thin_line is some(band) {
+    any line in result {
+      line.bytes
+        == "  thin line: {band.above + band.below} px at ".bytes
+          + rows_from(y - band.above, band.above + band.below)
+          + ", between different pictures, so a strip may be missing".bytes
+    }
   }
 
   claim if findings.joins[at].seam.fit is :overlap(count, _) {
@@ -128,6 +138,11 @@ fn suspect_join(names: [Text], findings: Findings, at: Size) -> List<Text> {
     lines.push(
       "  hairline: {hairline.below} px at the top of {lower}, at {span("y", join.y, bottom - 1)}"
     )
+  }
+
+  if join.thin_line is some(ThinLine { above, below }) {
+    place = "{above + below} px at {span("y", join.y - above, join.y + below - 1)}"
+    lines.push("  thin line: {place}, between different pictures, so a strip may be missing")
   }
 
   match join.seam.fit {

@@ -1,4 +1,6 @@
-// Examines a join, and looks past a hairline border if there is one.
+// Examines a join, and looks past a hairline border or a thin blank line if there is one.
+part proofs/seam
+
 import ./fit { Fit, allowed_change, compare }
 import ./grid { Gray, Row }
 import ./overlap { is_exact_overlap }
@@ -113,6 +115,55 @@ fn fit_across(upper: [Row], lower: [Row], hairline: Hairline) -> Fit? {
   if is_hairline and not line.all(row => is_drawn_nearby(row, top, bottom)) { fit } else { none }
 }
 
+// Blank rows between two different pictures, counted on each side of the join.
+pub data ThinLine { above: Size, below: Size }
+
+// A line that hides a break. It has no part in a join's score, so `examine` doesn't look for one.
+pub fn find_thin_line(upper: [Row], lower: [Row]) -> ThinLine? {
+  // It's the whole blank band, and there's a break behind it.
+  claim if result is some(line) {
+    1 <= line.above + line.below <= 4 and is_whole_band(upper, lower, line)
+  }
+
+  claim if result is some(line) {
+    examine(upper[..upper.size - line.above], lower[line.below..]).fit is :broken(_)
+  }
+
+  // Such a band is always found, unless each of its rows has a twin nearby.
+  claim every line: ThinLine {
+    if 1 <= line.above + line.below <= 4 and is_whole_band(upper, lower, line) {
+      (over, under) = (upper[..upper.size - line.above], lower[line.below..])
+      result == line
+        or examine(over, under).fit is not :broken(_)
+        or every row in upper[over.size..] + lower[..line.below] {
+          has_twin_nearby(row, over, under)
+        }
+    }
+  }
+
+  above = upper.size - 1 - (try upper.find_last_where(row => not is_blank(row)))
+  below = try lower.find_where(row => not is_blank(row))
+  if not (1 <= above + below <= max_hairline_rows) { return none }
+
+  top = upper[..upper.size - above]
+  bottom = lower[below..]
+  if examine(top, bottom).fit is not :broken(_) { return none }
+
+  band = upper[top.size..] + lower[..below]
+  if band.all(row => is_drawn_nearby(row, top, bottom)) { none } else { ThinLine { above, below } }
+}
+
+// The line's rows are blank, and each slice has artwork right behind them.
+pub spec fn is_whole_band(upper: [Row], lower: [Row], line: ThinLine) -> Bool {
+  start = upper.size - line.above
+  start > 0
+    and line.below < lower.size
+    and not is_one_shade(upper[start - 1])
+    and not is_one_shade(lower[line.below])
+    and (every y in start..upper.size { is_one_shade(upper[y]) })
+    and every y in 0..line.below { is_one_shade(lower[y]) }
+}
+
 // How far from a line another like it makes the two a pattern.
 const pattern_rows = 32
 
@@ -131,6 +182,7 @@ spec fn has_line_like(line: [Gray], rows: [Row]) -> Bool {
   }
 }
 
+// A line just like this one is drawn within 32 rows, inside either slice.
 pub spec fn has_twin_nearby(line: [Gray], top: [Row], bottom: [Row]) -> Bool {
   has_line_like(line, top.last_items(32)) or has_line_like(line, bottom.first_items(32))
 }
@@ -138,8 +190,17 @@ pub spec fn has_twin_nearby(line: [Gray], top: [Row], bottom: [Row]) -> Bool {
 // The paper between a screentone's dots is a thin line too, and so is a ruled line. But those come
 // round again inside a slice, where no cut could have left them.
 fn is_drawn_nearby(line: [Gray], top: [Row], bottom: [Row]) -> Bool {
+  claim if result { has_twin_nearby(line, top, bottom) }
+
   [top.last_items(pattern_rows), bottom.first_items(pattern_rows)].any(side => {
     bands = side.chunks_by(row => differs_visibly(row, line))
+    prove bands == side.chunks_by(row => not looks_like(row, line))
+    prove every at in 1..bands.size - 1 {
+      if bands[at].size <= 4 and looks_like(bands[at][0], line) { has_line_like(line, side) }
+    } by {
+      inner_band_is_a_line(side, line, at)
+    }
+
     any at in 1..bands.size - 1 {
       bands[at].size <= max_hairline_rows and not differs_visibly(bands[at][0], line)
     }
@@ -174,5 +235,7 @@ fn Line.crosses_blank_space(self) -> Bool {
 }
 
 fn differs_visibly(a: [Gray], b: [Gray]) -> Bool {
+  claim result == not looks_like(a, b)
+
   any x in 0..a.size { distance(a[x], b[x]) > shade_tolerance }
 }
