@@ -550,3 +550,43 @@ test "a line at the end of every slice excuses no other, and changes no move" wi
       5.txt
     """)
 }
+
+// Writes two slices that were cut in a gutter, and some other files, into the folder ep.
+fn write_folder(first: Str, second: Str, others: [Str]) {
+  write_slice("ep/{first}", waves[..8] + band(255, 5))
+  write_slice("ep/{second}", band(255, 5) + waves[24..32])
+  for name in others { write_file("ep/{name}", "a picture\n") }
+}
+
+const gutter_passes = CommandResult {
+  stdout: "2 slices, 26 px tall. No suspect joins.\nNot judged, at blank space: join 1.\n",
+}
+
+fn unconverted(name: Str) -> CommandResult {
+  refusal("{name}: this looks like a slice, so convert it to PGM or move it out of the folder")
+}
+
+test "an unconverted slice is refused in a folder, but not beside named slices" with scenarios {
+  with_tool(() => {
+    write_folder("1.txt", "3.txt", ["2.png"])
+    expect run_command("ep/1.txt ep/3.txt") == gutter_passes
+    for operands in ["ep", "ep/", "ep/1.txt ep"] {
+      expect run_command(operands) == unconverted("ep/2.png")
+    }
+  })
+}
+
+test "the first unconverted slice in counting order is named" with scenarios {
+  with_tool(() => {
+    write_folder("e7-08.png.txt", "e7-11.png.txt", ["E7-9.JPEG", "e7-10.jpg"])
+    expect run_command("ep") == unconverted("ep/E7-9.JPEG")
+  })
+}
+
+test "covers, and originals beside their conversions, are passed over" with scenarios {
+  with_tool(() => {
+    others = ["P01.PNG", "p2.jpg", "cover.png", "thumb7.jpg", "._p3.png", "p4.psd"]
+    write_folder("p1.txt", "p2.jpg.txt", others)
+    expect run_command("ep") == gutter_passes
+  })
+}
