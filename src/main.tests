@@ -1,4 +1,5 @@
 // These tests run the real main on a simulated machine.
+import random
 import server/scenarios { CommandResult, run_command, write_file }
 import ./drawing { artwork, dotted, flat, hatched, slid, striped_panel, width }
 import ./grid { Row, white }
@@ -588,5 +589,53 @@ test "covers, and originals beside their conversions, are passed over" with scen
     others = ["P01.PNG", "p2.jpg", "cover.png", "thumb7.jpg", "._p3.png", "p4.psd"]
     write_folder("p1.txt", "p2.jpg.txt", others)
     expect run_command("ep") == gutter_passes
+  })
+}
+
+fn one_of(edit rng: random.Rng, choices: [Str]) -> Text { choices[rng.below(choices.size)] }
+
+// Spells a page's name in any case, with any leading zeros, and any endings before its last.
+fn spelled(edit rng: random.Rng, prefixes: [Str], number: Str, last_endings: [Str]) -> Text {
+  var name = one_of(edit rng, prefixes) + "0".repeat(rng.below(3)) + number
+  for _ in 0..rng.below(3) {
+    name += one_of(edit rng, [".pgm", ".TXT", ".png", ".Jpg", ".jpeg"])
+  }
+
+  name + one_of(edit rng, last_endings)
+}
+
+test "a folder is refused just if a page in a series of slices is only a picture" (seed: u16)
+    with scenarios {
+  with_tool(() => {
+    var rng = random.new(seed), left_out = List<Text>(), slice_count = 2
+    write_folder("first.txt", "last.txt", [])
+
+    // Each series has two spellings. The series and the numbers are both in counting order.
+    for prefixes in [["", ""], ["e7-", "E07-"], ["p", "P"], ["é", "É"]] {
+      var has_slices = false, only_pictures = List<Text>()
+      for number in ["0", "2", "10", "20", "123456789012345678901"] {
+        is_converted = rng.chance(0.3)
+        if is_converted {
+          write_slice("ep/{spelled(edit rng, prefixes, number, [".txt", ".PGM"])}", band(255, 5))
+          has_slices = true
+          slice_count += 1
+        }
+
+        if rng.chance(if is_converted { 0.5 } else { 0.1 }) {
+          picture = spelled(edit rng, prefixes[..1], number, [".png", ".JPG", ".jpeg"])
+          write_file("ep/{picture}", "a picture\n")
+          if not is_converted { only_pictures.push(picture) }
+        }
+      }
+
+      if has_slices { left_out += only_pictures }
+    }
+
+    outcome = run_command("ep")
+    if left_out.first() is some(name) {
+      expect outcome == unconverted("ep/{name}")
+    } else {
+      expect outcome.exit_code == 0 and outcome.stdout.starts_with("{slice_count} slices,")
+    }
   })
 }
