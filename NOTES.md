@@ -5,8 +5,6 @@
   three slices stray together and the names don't help, about 1 in 10 or 1 in 5 such episodes of
   generated line art gets a wrong order. The other way is to list only the better fits whenever
   panels would pass each other, so that far fewer orders are suggested.
-- **Should a PNG or JPEG among a folder's slices be refused?** Taken as no, since it may be a cover.
-  So a slice that wasn't converted is passed over in silence, and between gutters nothing shows it.
 - **Is a patterned or graded gutter blank space?** Taken as no. So an episode that begins and ends in
   one can be told that its first slice fits after its last.
 - **Is a sound cut along a drawn edge acceptable as a break?** Taken as yes. In pixel art that's
@@ -40,6 +38,7 @@
 10. A blank line of up to 4 px at a join never lets a break pass as sound, unless one like it is
     drawn nearby.
 11. Reporting a thin line changes no score, move, likely order or better fit.
+12. A folder with an unconverted slice never gets a report.
 
 ## Other rules that a user would notice
 - A row is blank if its grays are within 8 levels of each other, in any shade. The outer 1/200 of the
@@ -78,6 +77,8 @@
 - An order fits clearly better than the names' if its joins, added up, score at least 15 more.
 - Counting order goes by the whole name as it's printed, folders included. Case and leading zeros
   only break ties, and equal names stay as uploaded.
-- In a folder, hidden files and files with other endings are passed over, and a link that leads out of
-  it is refused.
+- In a folder, hidden files are passed over, and so are files with other endings, unless they're
+  unconverted slices. A subfolder isn't one, whatever its name. A slice that's a link out of the folder
+  is refused.
+- The search for unconverted slices ignores case in any alphabet. Counting order does only for A to Z.
 - A row of text may end in LF, CR LF or CR.

@@ -12,6 +12,12 @@ Name the slices from top to bottom, or name a folder, whose .pgm and .txt files 
 counting order (2 before 10). A slice is a PGM picture (P2 or P5), or text with one row of gray
 values from 0 to 255 on each line. Convert PNG and JPEG files to PGM first.
 
+A folder with an unconverted slice is refused, and the first one in counting order is named. That's a
+visible .png, .jpg or .jpeg file whose name no slice in the folder has, though some slice's name
+differs from it only in the values of its numbers. Names are compared without their case, leading
+zeros or any of those five endings, so P02.png.pgm is p2. Covers, and originals beside their
+conversions, are passed over. Slices that are named one by one are checked whatever lies beside them.
+
 A file that was cut short is refused, as far as it can show that. In a PGM picture, any lost pixel
 shows. A P2 or text file is also refused if it stops right at a number that could have had another
 digit, such as 25, so end each file with a line break. But text doesn't state its size. If it's cut
@@ -122,6 +128,8 @@ rare for one stray slice, but not for several that strayed together, so look ove
 - **Files.** There's no report if a file couldn't be read or was refused. A PGM picture gets the size
   that was read from its header, and a P5 file has just that many pixels. Reading the header and the
   values, and noticing a cut in a P2 or text file, are only tested, on files cut at every byte.
+- **Folders.** There's no report if an unconverted slice was found in any folder that was named.
+  Telling one by its name, or from a subfolder, is only tested.
 
 ### Checked on every run
 

@@ -1,9 +1,51 @@
 // Picks the slices out of a folder's listing, and puts names in counting order.
 part proofs/file_names
 
-pub fn slice_names(names: [Text]) -> List<Text> {
-  slices = names.filter(name => is_slice(name))
-  counting_order(slices).map(at => slices[at])
+import unicode
+
+const slice_endings: List<Text> = [".pgm", ".txt"]
+const picture_endings: List<Text> = [".png", ".jpg", ".jpeg"]
+
+pub fn slice_names(names: [Text]) -> List<Text> { visible_names(names, slice_endings) }
+
+// The pictures that are numbered like some slice but have no slice of their own, in counting order.
+pub fn unconverted_names(names: [Text]) -> List<Text> {
+  slices = slice_names(names).map(name => page_of(name))
+  converted = Set.of(slices)
+  series = Set.of(slices.map(page => page.series))
+  visible_names(names, picture_endings).filter(name => {
+    page = page_of(name)
+    series.has(page.series) and not converted.has(page)
+  })
+}
+
+// A name without its case or its endings. The series has a 0 in place of each number, and the
+// numbers have no leading zeros.
+data Page { series: List<u8> = [], numbers: List<List<u8>> = [] }
+
+fn page_of(name: Str) -> Page {
+  folded = unicode.fold_simple(name)
+  var page = Page {}
+  for run in without_endings(folded).bytes.chunks_by(byte => byte.is_digit()) {
+    if run[0].is_digit() {
+      page.series.push('0')
+      page.numbers.push(run[run.skip(0, "0")..])
+    } else {
+      page.series.extend(run)
+    }
+  }
+
+  page
+}
+
+fn without_endings(name: Str) -> Str {
+  endings = slice_endings + picture_endings
+  var stem = name
+  while endings.first_where(each => stem.ends_with(each)) is some(ending) {
+    stem = stem.trim_suffix(ending)
+  }
+
+  stem
 }
 
 // A name without its case, cut into numbers and the text between them.
@@ -59,10 +101,15 @@ pub fn counting_order(names: [Text]) -> List<Size> {
   positions.sorted_by(at => (keys[at][..], names[at][..]))
 }
 
-// Archives from a Mac have a hidden file, such as ._01.pgm, beside each real one.
-fn is_slice(name: Str) -> Bool {
-  lower = name.lower_ascii()
-  not lower.starts_with(".") and (lower.ends_with(".pgm") or lower.ends_with(".txt"))
+// The names with one of these endings, in counting order. Hidden ones are left out, since archives
+// from a Mac have a file such as ._01.pgm beside each real one.
+fn visible_names(names: [Text], endings: [Text]) -> List<Text> {
+  chosen = names.filter(name => {
+    lower = name.lower_ascii()
+    not lower.starts_with(".") and endings.any(ending => lower.ends_with(ending))
+  })
+
+  counting_order(chosen).map(at => chosen[at])
 }
 
 // Pads each run of digits with zeros.
@@ -81,6 +128,18 @@ fn padded(name: Str, digits: Size) -> List<u8> {
 test "slices are listed in counting order, without other files" {
   names: List<Text> = ["e2-10.pgm", "E2-9.PGM", "._1.pgm", "e10-1.txt", "cover.png", "e2-001.pgm"]
   expect slice_names(names).join(" ") == "e2-001.pgm E2-9.PGM e2-10.pgm e10-1.txt"
+}
+
+test "a picture is unconverted only if a slice's name differs just in the values of its numbers" {
+  expect unconverted_names(["e1-12.pgm", "e11-2.png", "e2-12.png"]) == ["e2-12.png", "e11-2.png"]
+  for other in ["p.png", "p2a.png", "p1.5.png", "p2.psd.png", "p2.png.bak", "p.png2.png", "2.png"] {
+    expect unconverted_names(["p0.pgm", "p1.pgm", other]) == []
+  }
+}
+
+test "only a slice counts as a picture's conversion, or as one of its series" {
+  expect unconverted_names(["1.pgm", "2.png", "2.jpg", "._2.pgm", "2"]) == ["2.jpg", "2.png"]
+  expect unconverted_names(["a.pgm", "1", "2.png", "3.png"]) == []
 }
 
 test "every name is counted, and equal names keep their order" {

@@ -6,7 +6,7 @@ import io
 import system
 import ./decode { decode }
 import ./episode { Slice }
-import ./file_names { slice_names }
+import ./file_names { slice_names, unconverted_names }
 import ./report
 
 // Checks the joins between the slices of a vertical comic.
@@ -28,22 +28,54 @@ fn read_slice(path: Path, name: Str) -> Slice {
   Slice { name, grid }
 }
 
+// A link that leads out of the folder can't be followed, so it counts as a file.
+fn is_subfolder(folder: Path, name: Str) -> Bool {
+  stat = io.stat("{folder}/{name}") catch io.Error { reason: :denied, .. } { return false }
+  stat?.kind == :folder
+}
+
+fn first_unconverted(folder: Path, listing: [Text]) -> Text? {
+  claim if succeeds and result is none {
+    every name in unconverted_names(listing) { is_subfolder(folder, name) returned true }
+  }
+
+  for name in unconverted_names(listing) {
+    if not is_subfolder(folder, name) { return name }
+  }
+
+  none
+}
+
 fn read_operand(file: cli.File) -> List<Slice> {
   path = file.path()
   if io.stat(path)?.kind != :folder { return [read_slice(path, file.text())] }
 
-  names = slice_names(io.list_names(path))
+  folder = file.text().trim_suffix("/")
+  listing = io.list_names(path)
+  if first_unconverted(path, listing) is some(name) {
+    advice = "this looks like a slice, so convert it to PGM or move it out of the folder"
+    fail Trouble { message: "{folder}/{name}: {advice}" }
+  }
+
+  names = slice_names(listing)
   if names.is_empty() {
     fail Trouble { message: "{file.text()}: there are no .pgm or .txt slices" }
   }
 
-  names.map(name => read_slice("{path}/{name}", "{file.text().trim_suffix("/")}/{name}"))
+  names.map(name => read_slice("{path}/{name}", "{folder}/{name}"))
 }
 
 fn run(options: Options) -> u8 {
   // There's no report if any file or folder couldn't be read, or any slice was refused.
   claim before io.write_stdout(_) {
     io.read never failed and io.list_names never failed and decode never failed
+  }
+
+  // Nor is there if any folder has an unconverted slice.
+  claim before io.write_stdout(_) {
+    every io.list_names(folder) returned listing {
+      first_unconverted(folder, listing) returned none
+    }
   }
 
   // What's printed is the report on the slices that were inspected, and the exit code agrees.

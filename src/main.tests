@@ -592,6 +592,15 @@ test "covers, and originals beside their conversions, are passed over" with scen
   })
 }
 
+test "a subfolder is no unconverted slice, and doesn't hide one" with scenarios {
+  with_tool(() => {
+    write_folder("1.txt", "4.txt", ["2.png/layers"])
+    expect run_command("ep") == gutter_passes
+    write_file("ep/3.png", "")
+    expect run_command("ep") == unconverted("ep/3.png")
+  })
+}
+
 fn one_of(edit rng: random.Rng, choices: [Str]) -> Text { choices[rng.below(choices.size)] }
 
 // Spells a page's name in any case, with any leading zeros, and any endings before its last.

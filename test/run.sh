@@ -30,5 +30,12 @@ expect_text out 'Join 1 at y=2, between top and other'
 expect_exit 2 "$PROGRAM" missing
 expect_text err 'no such file or folder'
 
+# A link to a picture outside the folder is an unconverted slice too.
+mkdir ep
+cp top ep/1.txt
+ln -s ../bottom ep/2.png
+expect_exit 2 "$PROGRAM" ep
+expect_text err 'seams: ep/2.png: this looks like a slice'
+
 expect_exit 0 "$PROGRAM" --help
 expect_text out usage
