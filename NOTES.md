@@ -1,27 +1,11 @@
 # Notes
 
 ## Open questions
-- **Should moving the fewest slices decide which panel comes first?** Taken as yes. But if two or
-  three slices stray together and the names don't help, about 1 in 10 or 1 in 5 such episodes of
-  generated line art gets a wrong order. The other way is to list only the better fits whenever
-  panels would pass each other, so that far fewer orders are suggested.
-- **Is a patterned or graded gutter blank space?** Taken as no. So an episode that begins and ends in
-  one can be told that its first slice fits after its last.
-- **Is a sound cut along a drawn edge acceptable as a break?** Taken as yes. In pixel art that's
-  enlarged 8 times, that can be every cut. Allowing for it would hide more missing strips.
-- **Which files are "plain grids of gray values"?** Taken to be PGM pictures, and text files with a
-  row of numbers on each line. PNG and JPEG have to be converted first.
-- **Is text whole if it ends in a number, with no line break?** Taken as yes, unless that number is
-  25 or less and isn't a lone 0, so that it could have lost a digit. A whole file that ends like
-  that is refused too, until a line break is added. README.md gives the cuts that can't be seen.
-- **Is artwork that stops dead against blank space suspect?** Taken as no, since a panel may end
-  exactly at a cut. So a strip that's missing beside blank space isn't found.
-- **Do identical rows always count as an overlap?** Taken as no. Blank space, upright lines and
-  regular patterns repeat across a correct cut too, so they alone aren't reported. A pattern that's
-  out of step is reported, with all its identical rows, though far fewer may be repeated or missing.
-- **Can the names' order hold up just one part of an episode?** Taken as no. Whole orders are
-  weighed, so if the names' order wins back in one part what it loses in another, no move is
-  suggested in either.
+- **Is a line that's a whole slice of 1 to 4 blank rows a thin line?** Taken as no, since each slice
+  has to have artwork behind the line. So such a slice still hides a missing strip, and both its joins
+  are listed as not judged.
+- **Is a like line that ends on the 32nd row "within 32 rows"?** Taken as no, as for a hairline, since
+  the row beyond it isn't looked at. So lines that are ruled exactly 32 px apart don't excuse each other.
 
 ## Rules that must always hold
 1. Blank space between panels is never evidence for or against an order.
@@ -41,8 +25,18 @@
 12. A folder with an unconverted slice never gets a report.
 
 ## Other rules that a user would notice
+- A slice is a PGM picture, or a text file with a row of numbers on each line. PNG and JPEG have to be
+  converted first.
+- Text that ends in a number, with no line break, is whole unless that number is 25 or less and isn't
+  a lone 0, so that it could have lost a digit. A whole file that ends like that is refused too, until
+  a line break is added.
 - A row is blank if its grays are within 8 levels of each other, in any shade. The outer 1/200 of the
-  width on each side is ignored. A textured gutter counts as artwork.
+  width on each side is ignored. A textured, patterned or graded gutter counts as artwork. So an
+  episode that begins and ends in one can be told that its first slice fits after its last.
+- Artwork that stops dead against blank space isn't suspect, since a panel may end exactly at a cut.
+  So a strip that's missing beside blank space is only found behind a thin line.
+- A sound cut along a drawn edge can be a break. In pixel art that's enlarged 8 times, that can be
+  every cut.
 - The ordinary change is the largest between the 9 rows on each side of a join, leaving out the top
   sixth. It stops at a gutter, which is five or more blank rows, or fewer that reach the slice's far
   end. A break needs twice that, plus one gray level.
@@ -59,6 +53,9 @@
   screentone or on ruled paper. That one has 1 to 4 rows, and a different row on each side of it, all
   within those 32 rows of one slice. So one at a slice's far end doesn't count. A line of several
   shades needs one for each.
+- Blank space, upright lines and regular patterns repeat across a correct cut too, so they alone are
+  no overlap. A pattern that's out of step is reported, with all its identical rows, though far fewer
+  may be repeated or missing.
 - One repeated row isn't an overlap if other rows nearby are doubled too, even blank ones. Rows that
   were compressed separately may no longer be identical, and then show at most as a break.
 - A slice that's blank, or only the same rows twice or more, isn't reported as repeated.
@@ -72,9 +69,13 @@
 - Across blank space, the order is the one that moves the fewest slices that the search can find. If
   that's a tie, or half of the slices involved would move, they're left alone, and their better fits
   are listed. The same goes if the order would differ with joins that score under 15 taken as blank.
+- Moving the fewest slices decides which panel comes first. If two or three slices stray together and
+  the names don't help, about 1 in 10 or 1 in 5 such episodes of generated line art gets a wrong order.
 - Fits that run in a loop are opened at the weakest join, if it scores under 30. Otherwise they begin
   at whichever slice was uploaded first, and the fit that would close the loop isn't listed.
-- An order fits clearly better than the names' if its joins, added up, score at least 15 more.
+- An order fits clearly better than the names' if its joins, added up, score at least 15 more. Whole
+  orders are weighed, so if the names' order wins back in one part what it loses in another, no move
+  is suggested in either.
 - Counting order goes by the whole name as it's printed, folders included. Case and leading zeros
   only break ties, and equal names stay as uploaded.
 - In a folder, hidden files are passed over, and so are files with other endings, unless they're
