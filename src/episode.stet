@@ -110,6 +110,9 @@ pub fn inspect(slices: [Slice]) -> Findings {
   }
 
   joins = inspect_joins(slices)
+
+  // Each slice but the first begins at the join above it.
+  prove every at in 1..slices.size { shows_at(picture, joins[at - 1].y, slices[at].grid.rows) }
   prove every at, join in joins {
     is_located(picture, slices[at].grid.rows, slices[at + 1].grid.rows, join)
   } by {
@@ -152,7 +155,6 @@ pub proof fn thin_line_hides_no_break(slices: [Slice], at: Size, above: Size, be
     line = ThinLine { above, below }
     prove is_whole_band(upper, lower, line)
     prove if find_thin_line(upper, lower) returns found { found == line }
-    prove is_one_shade(upper[upper.size - 1]) or is_one_shade(lower[0])
     prove if examine(upper, lower) returns seam and seam.hairline.rows() == 0 {
       seam.fit is :blank | :unequal_widths(_, _) | :overlap(_, _)
     }
