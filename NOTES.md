@@ -1,11 +1,8 @@
 # Notes
 
 ## Open questions
-- **Is a line that's a whole slice of 1 to 4 blank rows a thin line?** Taken as no, since each slice
-  has to have artwork behind the line. So such a slice still hides a missing strip, and both its joins
-  are listed as not judged.
-- **Is a like line that ends on the 32nd row "within 32 rows"?** Taken as no, as for a hairline, since
-  the row beyond it isn't looked at. So lines that are ruled exactly 32 px apart don't excuse each other.
+- **Should a repair make the folders above FOLDER?** Taken as no, as for `mkdir`. If one is missing,
+  that's a failure to write.
 
 ## Rules that must always hold
 1. Blank space between panels is never evidence for or against an order.
@@ -20,9 +17,15 @@
    about as well or better.
 9. Names alone never cause a move, or block one that fits clearly better than their order.
 10. A blank line of up to 4 px at a join never lets a break pass as sound, unless one like it is
-    drawn nearby.
+    drawn nearby, or it takes up a whole slice.
 11. Reporting a thin line changes no score, move, likely order or better fit.
 12. A folder with an unconverted slice never gets a report.
+13. A repair loses no artwork. Each row that it removes is a hairline's, or the second copy of an
+    overlap, and never of one that may be meant. Every other row is written once, unchanged, just as
+    the list says.
+14. A repair never changes, replaces or removes anything that was there before it.
+15. A repair that fails or is stopped partway never leaves part of an episode that the check would
+    accept.
 
 ## Other rules that a user would notice
 - A slice is a PGM picture, or a text file with a row of numbers on each line. PNG and JPEG have to be
@@ -47,12 +50,15 @@
 - A thin line is all the blank rows that touch a join, and needs artwork behind it in both slices. A
   join that has a hairline or an overlap gets no thin line. Nor does one that would have a hairline,
   a shift or an overlap without those rows, since that's no break.
+- A whole slice of 1 to 4 blank rows is no thin line, so it can hide a missing strip. Both its joins
+  are listed as not judged.
 - Lines down a slice's sides aren't reported. A gutter of up to 4 px between two matching borders
   passes for a hairline.
 - A line isn't a hairline or a thin line if another just like it is drawn within 32 rows, as in a
   screentone or on ruled paper. That one has 1 to 4 rows, and a different row on each side of it, all
   within those 32 rows of one slice. So one at a slice's far end doesn't count. A line of several
-  shades needs one for each.
+  shades needs one for each. One that ends on the 32nd row doesn't count either, so lines that are
+  ruled exactly 32 px apart don't excuse each other.
 - Blank space, upright lines and regular patterns repeat across a correct cut too, so they alone are
   no overlap. A pattern that's out of step is reported, with all its identical rows, though far fewer
   may be repeated or missing.
@@ -83,3 +89,10 @@
   is refused.
 - The search for unconverted slices ignores case in any alphabet. Counting order does only for A to Z.
 - A row of text may end in LF, CR LF or CR.
+- A repair is refused if any better fit is unsettled, even when another part has a likely order.
+- A repair judges each join just once, so the repaired episode can still have a hairline or an overlap.
+  A hairline goes even if it's in or beside an overlap that's kept.
+- A repaired slice's maximum depends only on its own kept rows. Its name has as many digits as the
+  number of slices that are written, and at least three.
+- The total of trimmed rows has no commas, like an overlap's count.
+- A file or a link at FOLDER counts as already there, even a link that leads nowhere.
