@@ -1,7 +1,7 @@
 // Tells artwork that was uploaded twice from rows that repeat by nature.
 import ./grid { Row }
 import ./overlap { identical_rows }
-import ./rows { are_blank, nearby_changes }
+import ./rows { are_blank, is_blank, nearby_changes }
 
 // The number of identical rows across a join, unless a correct cut would explain them.
 pub fn repeated_artwork(upper: [Row], lower: [Row]) -> Size? {
@@ -23,7 +23,14 @@ fn is_distinctive(rows: [Row]) -> Bool {
 }
 
 // Whether a slice is only blank space or a pattern, so that a sound episode may have it twice.
-pub fn is_background(rows: [Row]) -> Bool { are_blank(rows) or 2 * period_of(rows) <= rows.size }
+pub fn is_background(rows: [Row]) -> Bool { are_blank(rows) or is_pattern(rows) }
+
+// Whether the artist may have drawn an overlap's rows twice, as a panel or as a pattern.
+pub fn may_be_meant(rows: [Row]) -> Bool {
+  (is_blank(rows[0]) and is_blank(rows[rows.size - 1])) or is_pattern(rows)
+}
+
+fn is_pattern(rows: [Row]) -> Bool { 2 * period_of(rows) <= rows.size }
 
 fn period_of(rows: [Row]) -> Int { rows.size - identical_rows(rows[1..], rows) }
 

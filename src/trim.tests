@@ -1,0 +1,95 @@
+import random
+import ./drawing { artwork, flat, hatched, slid }
+import ./grid { Grid }
+
+fn slices_of(pictures: [List<Row>]) -> List<Slice> {
+  pictures.map(rows => Slice { name: "slice", grid: Grid { rows } })
+}
+
+// The rows that are left of each picture, in the given order.
+fn trimmed(pictures: [List<Row>]) -> List<List<Row>> {
+  cuts = trim(slices_of(pictures), List.filled_by(pictures.size, at => at))
+  cuts.map(cut => copy pictures[cut.slice][cut.start..cut.end])
+}
+
+fn expect_trimmed(pictures: [List<Row>], expected: [List<Row>]) {
+  expect trimmed(pictures) == expected
+}
+
+fn expect_overlap(upper: [Row], lower: [Row], size: Size) {
+  expect examine(upper, lower).fit is :overlap(count, _) and count == size
+}
+
+test "a hairline goes from both slices, and an overlap from the lower one" {
+  art = artwork(1, 20)
+  expect_trimmed([art[..10] + flat(0, 1), flat(0, 2) + art[7..]], [art[..10], art[10..]])
+}
+
+test "joins are judged in the order that's used" {
+  art = artwork(1, 20)
+  expect trim(slices_of([art[7..], art[..10]]), [1, 0])
+    == [Cut { slice: 1, start: 0, end: 10 }, Cut { slice: 0, start: 3, end: 13 }]
+}
+
+test "a slice that's left out still has its lower join judged, whole" {
+  art = artwork(1, 20)
+  expect_trimmed([art[..10], art[..10], art[..10], art[7..]], [art[..10], [], [], art[10..]])
+}
+
+test "a row that both joins remove goes once" {
+  art = artwork(1, 20)
+  lined = art[..10] + flat(0, 1)
+  expect_trimmed([lined, lined, art[10..]], [lined, [], art[10..]])
+}
+
+test "a panel that's drawn twice stays, even as a whole slice" {
+  panel = flat(255, each(1, 5)) + artwork(1, 10) + flat(each(0, 255), each(1, 5))
+  upper = artwork(2, each(0, 8)) + panel
+  lower = panel + artwork(3, each(0, 8))
+  expect_overlap(upper, lower, panel.size)
+  expect_trimmed([upper, lower], [upper, lower])
+}
+
+test "an overlap that's blank at just one end goes" {
+  page = artwork(1, 10) + flat(255, 6) + artwork(2, 10)
+  (start, end) = each((5, 12), (12, 20))
+  expect_trimmed([page[..end], page[start..]], [page[..end], page[end..]])
+}
+
+test "a pattern stays just if its run comes twice in full" {
+  size = each(13, 23, 25, 35)
+  (upper, lower) = (artwork(1, 8) + hatched(size), hatched(size) + artwork(2, 8))
+  expect_overlap(upper, lower, size)
+  expect_trimmed([upper, lower], [upper, if size < 24 { artwork(2, 8) } else { lower }])
+}
+
+test "a hairline goes, though the pattern behind it stays" {
+  (upper, lower) = (artwork(1, 8) + hatched(25), hatched(25) + artwork(2, 8))
+  expect_trimmed([upper + flat(0, 1), lower], [upper, lower])
+}
+
+test "breaks, thin lines, shifts, widths and distant repeats all stay" {
+  art = artwork(1, 80)
+  pictures: List<List<Row>> = [
+    art[..10],
+    art[30..40] + flat(255, 1),
+    art[60..70],
+    slid(art[70..], 3),
+    [[0, 0]],
+    art[..10],
+  ]
+  expect_trimmed(pictures, pictures)
+}
+
+test "a page comes back exactly, however its cuts overlap or are lined" (seed: u16) {
+  var rng = random.new(seed), pictures = List<List<Row>>()
+  page = artwork(seed, 60)
+  for top in 0..60 by 12 {
+    repeated = if top > 0 { rng.below(13) } else { 0 }
+    above = flat(0, if top > 0 { rng.below(3) } else { 0 })
+    below = flat(255, if top < 48 { rng.below(3) } else { 0 })
+    pictures.push(above + page[top - repeated..top + 12] + below)
+  }
+
+  expect trimmed(pictures).flat_map(rows => rows) == page
+}
