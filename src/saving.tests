@@ -1,0 +1,72 @@
+import system { FakeDisk }
+import ./decode { decode }
+import ./file_names { slice_names }
+
+with Fs, Disk, FileInfo, FileControl = FakeDisk.new()
+
+const episode: List<Picture> = [
+  Picture { name: "001.pgm", contents: "P5 2 1 255\nab" },
+  Picture { name: "002.pgm", contents: "P5 2 1 255\ncd" },
+  Picture { name: "003.pgm", contents: "P5 2 1 255\nef" },
+]
+
+fn is_whole() -> Bool {
+  io.list_names("out").map(name => Picture { name, contents: io.read("out/{name}") }) == episode
+}
+
+fn is_refused() -> Bool {
+  if not io.exists("out") { return true }
+  names = slice_names(io.list_names("out"))
+  for name in names {
+    _ = decode(io.read("out/{name}")) catch _ { return true }
+  }
+
+  names.is_empty()
+}
+
+test "the folder has the pictures and nothing else, even after a power cut" {
+  save_episode("out", episode)
+  Disk.restart(each(0..10))
+  expect is_whole() and io.list_names(".") == ["out"]
+}
+
+test "whatever is at the folder's name is left alone" {
+  io.make_folders("empty")
+  io.make_folders("full")
+  io.save("full/001.pgm", "mine")
+  io.save("file", "mine")
+  file_details.make_symlink("nowhere", "link")
+  before = copy Fs.files
+  expect save_episode("./{each("empty", "full", "file", "link")}", episode) fails io.Error {
+    reason: :exists,
+    ..,
+  }
+
+  expect Fs.files == before and io.list_names(".") == ["empty", "file", "full", "link"]
+}
+
+test "a full disk leaves nothing" {
+  Fs.free_bytes = each(0..39)
+  expect save_episode("out", episode) fails io.Error { reason: :full, .. }
+  expect io.list_names(".") == []
+}
+
+// The faults below reach past the last change of a save and of its cleanup.
+const most_changes = 45
+
+test "no one or two failures leave a part that the check accepts" {
+  Fs.failing_changes = [each(0..most_changes), each(0..most_changes)]
+  var has_failed = false
+  save_episode("out", episode) catch _ { has_failed = true }
+  expect Fs.changes_tried < most_changes
+  Fs.failing_changes = []
+  expect (has_failed and is_refused()) or is_whole()
+}
+
+test "no power cut leaves a part that the check accepts, even while a full disk is cleared" {
+  Fs.free_bytes = each(30, 1000)
+  Disk.power_loss_after = each(0..most_changes)
+  save_episode("out", episode) catch _ {}
+  Disk.restart(each(0..10))
+  expect is_refused() or is_whole()
+}
