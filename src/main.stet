@@ -1,25 +1,30 @@
-// seams SLICE...
+// seams [--repair FOLDER [--keep-order]] SLICE...
 //
-// Reads the slices of an episode and prints the report. Only this module touches files.
+// Reads the slices of an episode and prints the report. Only this module and ./saving touch files.
 import cli
 import io
 import system
 import ./decode { decode }
 import ./episode { Slice }
 import ./file_names { slice_names, unconverted_names }
+import ./repair { repair_of }
 import ./report
+import ./saving { save_episode }
 
 // Checks the joins between the slices of a vertical comic.
-// Exits with 0 if nothing is suspect, 1 if something is, and 2 if the check couldn't be made.
+// Exits with 0 if nothing is suspect, 1 if something is, and 2 if the check or repair couldn't be
+// made.
 data Options {
-  slices: Files,  // PGM pictures or grids of numbers, from top to bottom, or a folder of them
-}
+  slices: Files,      // PGM pictures or grids of numbers, from top to bottom, or a folder of them
+  repair: cli.File?,  // reorder and trim the slices into this new folder, and check that
+  keep_order: Bool,   // repair in the given order, even if another is likely
+} where repair is not none or not keep_order, "--keep-order needs --repair"
 
 type Files = List<cli.File> where it.size > 0
 
-Options is cli.Cli { slices as "SLICE" }
+Options is cli.Cli { slices as "SLICE", repair as "--repair FOLDER" }
 
-// Why the episode couldn't be checked.
+// Why the episode couldn't be checked or repaired.
 type Trouble { message: Text }
 
 fn read_slice(path: Path, name: Str) -> Slice {
@@ -65,7 +70,17 @@ fn read_operand(file: cli.File) -> List<Slice> {
   names.map(name => read_slice("{path}/{name}", "{folder}/{name}"))
 }
 
-fn run(options: Options) -> u8 {
+fn read_operands(files: [cli.File]) -> List<Slice> {
+  files.flat_map(file => read_operand(file)) catch io.Error(e) {
+    fail Trouble { message: e.unquoted() }
+  }
+}
+
+fn print(text: Str) {
+  io.write_stdout(text) catch e { fail Trouble { message: "the report is incomplete: {e}" } }
+}
+
+fn check(files: [cli.File]) -> u8 {
   // There's no report if any file or folder couldn't be read, or any slice was refused.
   claim before io.write_stdout(_) {
     io.read never failed and io.list_names never failed and decode never failed
@@ -86,16 +101,36 @@ fn run(options: Options) -> u8 {
     }
   }
 
-  slices = options.slices.flat_map(file => read_operand(file)) catch io.Error(e) {
-    fail Trouble { message: e.unquoted() }
-  }
-
+  slices = read_operands(files)
   findings = episode.inspect(slices)
-  io.write_stdout(report.write(slices, findings)) catch e {
-    fail Trouble { message: "the report is incomplete: {e}" }
+  print(report.write(slices, findings))
+  if findings.is_clean() { 0 } else { 1 }
+}
+
+fn repair_into(folder: Path, name: Str, files: [cli.File], keeps_order: Bool) {
+  if io.exists(folder) { fail io.error(folder, :exists) }
+
+  slices = read_operands(files)
+  repair = repair_of(slices, keeps_order) else {
+    advice = "name the slices in order or add --keep-order"
+    fail Trouble { message: "the order isn't settled, so {advice}" }
   }
 
-  if findings.is_clean() { 0 } else { 1 }
+  save_episode(folder, repair.pictures(slices))
+  print(repair.list(slices, name) + "\n")
+}
+
+fn run(options: Options) -> u8 {
+  folder = options.repair else return check(options.slices)
+  trimmed = folder.text().trim_end_chars("/")
+  name = if trimmed.is_empty() { "/" } else { trimmed }
+  repair_into(folder.path(), name, options.slices, options.keep_order) catch io.Error(e) {
+    fail Trouble {
+      message: if e.reason is :exists { "{name}: already exists" } else { e.unquoted() },
+    }
+  }
+
+  check([folder])
 }
 
 fn main() -> u8 {
