@@ -1,5 +1,8 @@
 // These tests run the real main with --repair, on a simulated machine.
-import server/scenarios { CommandResult, main_host, run_command, write_file }
+import server/scenarios { CommandResult, check_concurrent, main_host, run_command, write_file }
+import ./drawing { artwork }
+import ./encode { encode }
+import ./grid { Grid }
 import ./main
 
 fn with_tool(scene: fn()) { scenarios.run(main.main, autostart: false, scene) }
@@ -417,5 +420,95 @@ test "an unsettled order is refused, unless the given one is to be kept" with sc
       Better fits that don't settle an order
         out/003.pgm fits just after out/001.pgm
       """)
+  })
+}
+
+// Three slices, of which the last two are swapped and overlap.
+fn write_episode() {
+  art = artwork(1, 30)
+  for at, rows in [art[..10], art[18..], art[10..20]] {
+    write_file("ep/{at + 1}.pgm", encode(Grid { rows }))
+  }
+}
+
+const repaired = """
+  Repaired into out, in the likely order, with 2 rows trimmed
+    001.pgm is ep/1.pgm, whole
+    002.pgm is ep/3.pgm, whole
+    003.pgm is ep/2.pgm, rows 2-11
+
+  3 slices, 30 px tall. No suspect joins.
+  """
+
+test "the folder is named without a final slash, and holds only the slices" with scenarios {
+  with_tool(() => {
+    write_episode()
+    expect_output("--repair out/ ep", 0, repaired)
+    expect files().keys().filter(path => not path.starts_with("ep/")).sorted()
+      == ["out/001.pgm", "out/002.pgm", "out/003.pgm"]
+    expect_refusal("--repair out/ ep", "out: already exists")
+  })
+}
+
+test "anything that's already at the folder is refused" with scenarios {
+  with_tool(() => {
+    write_episode()
+    main_host().edit_disk(disk => { disk.folders["empty"] = true })
+    for name in ["empty", "ep", "ep/1.pgm", ".", "/"] {
+      expect_refusal("--repair {name} ep", "{name}: already exists")
+    }
+
+    expect_refusal("--repair ep/1.pgm/ ep", "ep/1.pgm: already exists")
+  })
+}
+
+test "whatever the check refuses, the repair refuses too" with scenarios {
+  with_tool(() => {
+    write_episode()
+    write_file("ep/4.png", "a picture")
+    write_file("bare/cover.png", "a picture")
+    write_file("short", "P2 2 2 255 1 2 3")
+    for operands in ["ep", "bare", "ep/1.pgm short", "ep/1.pgm absent"] {
+      message = run_command(operands).stderr.trim_prefix("seams: ").trim_suffix("\n")
+      expect_refusal("--repair out {operands}", message)
+      expect_refusal("--repair out --keep-order {operands}", message)
+    }
+
+    expect_refusal("--keep-order ep/1.pgm", "--keep-order needs --repair (see --help)")
+  })
+}
+
+test "a failure to write says why, and the repair can be run again" with scenarios {
+  with_tool(() => {
+    write_episode()
+    expect_refusal("--repair absent/out ep", "absent/out: no such file or folder")
+    main_host().edit_disk(disk => { disk.free_bytes = 1500 })
+    expect_refusal("--repair out ep", "out/002.pgm: the disk is full")
+    main_host().edit_disk(disk => { disk.free_bytes = 1_000_000 })
+    expect_output("--repair out ep", 0, repaired)
+  })
+}
+
+test "of two repairs into one folder, one is refused" with scenarios {
+  with_tool(() => {
+    write_episode()
+    check_concurrent("--repair out ep", "--repair out --keep-order ep")
+  })
+}
+
+test "no kill, power cut or failing disk leaves a part that the check accepts" with scenarios {
+  with_tool(() => {
+    write_episode()
+    before = files()
+    var outcome = CommandResult {}
+    simulate(() => { outcome = run_command("--repair out ep") })
+
+    checked = run_command("out")
+    if outcome.exit_code == 0 or checked.exit_code != 2 {
+      expect checked == CommandResult { stdout: "3 slices, 30 px tall. No suspect joins.\n" }
+    }
+
+    after = files()
+    for path, contents in before { expect after.get(path) == contents }
   })
 }
