@@ -4,6 +4,7 @@ import glob
 import os
 import random
 import subprocess
+import time
 
 WIDTH = 800
 
@@ -19,13 +20,24 @@ def artwork(height):
     ]
 
 
+def seams(*arguments):
+    return subprocess.run([os.environ["PROGRAM"], *arguments], capture_output=True, text=True)
+
+
+def pixels_of(path):
+    with open(path, "rb") as file:
+        magic, size, maximum, pixels = file.read().split(b"\n", 3)
+    assert (magic, size, maximum) == (b"P5", b"%d %d" % (WIDTH, len(pixels) // WIDTH), b"255")
+    return pixels
+
+
 def report_on(folder, slices, sorted_as_text=False):
     os.mkdir(folder)
     for number, rows in enumerate(slices, 1):
         with open(f"{folder}/{number}.pgm", "wb") as file:
             file.write(b"P5 %d %d 255\n" % (WIDTH, len(rows)) + b"".join(rows))
     operands = sorted(glob.glob(f"{folder}/*.pgm")) if sorted_as_text else [folder]
-    run = subprocess.run([os.environ["PROGRAM"], *operands], capture_output=True, text=True)
+    run = seams(*operands)
     assert run.returncode == 1, run
     return run.stdout
 
@@ -38,6 +50,26 @@ report = report_on("long", slices)
 assert report.startswith("100 slices, 128037 px tall. 4 suspect joins."), report
 assert "overlap: 37 identical rows, at y=12800-12836 and again at y=12837-12873" in report, report
 assert "Suggested moves\n  move long/71.pgm to just after long/30.pgm\n\n" in report, report
+
+# Repairing it gives back the slices as they were drawn.
+run = seams("--repair", "mended", "long")
+assert run.returncode == 0, run
+assert run.stdout.startswith("Repaired into mended, in the likely order, with 37 rows trimmed"), run
+assert run.stdout.endswith("\n\n100 slices, 128000 px tall. No suspect joins.\n"), run
+assert sorted(os.listdir("mended")) == [f"{number:03}.pgm" for number in range(1, 101)]
+assert b"".join(pixels_of(path) for path in sorted(glob.glob("mended/*"))) == b"".join(art)
+
+# A repair that's killed as it writes leaves a folder that's refused, or else the whole episode.
+repair = subprocess.Popen(
+    [os.environ["PROGRAM"], "--repair", "killed", "--keep-order", "mended"],
+    stdout=subprocess.DEVNULL,
+)
+while repair.poll() is None and not os.path.exists("killed/002.pgm"):
+    time.sleep(0.001)
+repair.kill()
+repair.wait()
+run = seams("killed")
+assert "unfinished.pgm" in run.stderr or run.stdout.startswith("100 slices, 128000 px"), run
 
 # A sound episode as a shell lists it, with gutters after slices 10, 99 and 100.
 slices = [art[top : top + 1280] for top in range(0, len(art), 1280)]
@@ -52,3 +84,12 @@ assert "Suggested moves" not in report and "Likely order" not in report, report
 gutter = [b"\xff" * WIDTH] * 15000
 report = report_on("tall", [gutter + art[:50] + gutter, gutter[:9] + art[:50] + gutter * 2])
 assert "overlap: 15059 identical rows" in report, report
+
+# With 1,000 slices, every name has four digits. They're tiny, since the check compares every pair.
+os.mkdir("many")
+for number in range(1, 1001):
+    with open(f"many/{number}.txt", "w") as file:
+        file.write("255\n")
+run = seams("--repair", "wide", "--keep-order", "many")
+assert sorted(os.listdir("wide")) == [f"{number:04}.pgm" for number in range(1, 1001)], run
+assert "  1000.pgm is many/1000.txt, whole\n\n1,000 slices, 1000 px tall." in run.stdout, run

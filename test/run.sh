@@ -37,5 +37,14 @@ ln -s ../bottom ep/2.png
 expect_exit 2 "$PROGRAM" ep
 expect_text err 'seams: ep/2.png: this looks like a slice'
 
+# A repair doesn't follow a link at its folder's name, even one that leads nowhere.
+ln -s nowhere link
+expect_exit 2 "$PROGRAM" --repair link/ top bottom
+expect_text err 'seams: link: already exists'
+test ! -e nowhere
+
+expect_exit 0 "$PROGRAM" --repair=mended top bottom
+expect_text out '  002.pgm is bottom, whole'
+
 expect_exit 0 "$PROGRAM" --help
 expect_text out usage
