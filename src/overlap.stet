@@ -5,7 +5,7 @@
 import ./grid { Row }
 
 // The `count` rows of `upper` that come before `end` are the first rows of `lower`.
-spec fn repeats_at(upper: [Row], end: Int, lower: [Row], count: Int) -> Bool {
+pub spec fn repeats_at(upper: [Row], end: Int, lower: [Row], count: Int) -> Bool {
   0 <= count <= end <= upper.size
     and count <= lower.size
     and every i in 0..count { lower[i] == upper[end - count + i] }

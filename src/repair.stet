@@ -13,6 +13,22 @@ pub data Picture { name: Text, contents: List<u8> }
 
 // It's none if the order isn't settled.
 pub fn repair_of(slices: [Slice], keeps_order: Bool) -> Repair? {
+  claim (result is none) == (not keeps_order and not inspect(slices).advice.unsettled.is_empty())
+  claim if result is some(repair) {
+    if not keeps_order and inspect(slices).advice.plan is some(plan) {
+      repair.is_reordered and repair.cuts == trim(slices, plan.order)
+    } else {
+      not repair.is_reordered and repair.cuts == trim(slices, Plan.as_uploaded(slices.size).order)
+    }
+  }
+
+  // No slice is forgotten, or used twice.
+  claim if result is some(repair) {
+    repair.cuts.size == slices.size and every slice in 0..slices.size {
+      repair.cuts.map(cut => cut.slice).count(each => each == slice) == 1
+    }
+  }
+
   if not keeps_order {
     advice = inspect(slices).advice
     if not advice.unsettled.is_empty() { return none }
@@ -25,21 +41,24 @@ pub fn repair_of(slices: [Slice], keeps_order: Bool) -> Repair? {
 }
 
 pub fn Repair.pictures(self, slices: [Slice]) -> List<Picture> {
-  var pictures = List<Picture>()
-  for at, cut in @cuts {
-    if cut.is_left_out() { continue }
-    kept = Grid { rows: slices[cut.slice].grid.rows[cut.start..cut.end] }
-    pictures.push(Picture { name: @file_name(at), contents: encode(kept) })
+  // Each cut that keeps any rows has a picture of just those, in order, and there are no others.
+  spec kept = @cuts.filter(cut => cut.start < cut.end)
+  claim result.size == kept.size
+  claim every at, cut in kept {
+    result[at].name == file_name(at + 1, kept.size)
+      and result[at].contents
+        == encode(Grid { rows: slices[cut.slice].grid.rows[cut.start..cut.end] })
   }
 
-  pictures
+  written = @cuts.filter(cut => not cut.is_left_out())
+  List.filled_by(written.size, at => {
+    cut = written[at]
+    grid = Grid { rows: slices[cut.slice].grid.rows[cut.start..cut.end] }
+    Picture { name: file_name(at + 1, written.size), contents: encode(grid) }
+  })
 }
 
-fn Repair.file_name(self, at: Size) -> Text {
-  number = @cuts[..at].count(cut => not cut.is_left_out()) + 1
-  last = @cuts.count(cut => not cut.is_left_out())
-  "{number.zero_pad(max(3, "{last}".size))}.pgm"
-}
+fn file_name(number: Int, last: Int) -> Text { "{number.zero_pad(max(3, "{last}".size))}.pgm" }
 
 pub fn Repair.list(self, slices: [Slice], folder: Str) -> Text {
   order = if @is_reordered { "likely" } else { "given" }
@@ -63,5 +82,7 @@ fn Repair.describe(self, at: Size, slice: Slice) -> Text {
     "rows {cut.start}-{cut.end - 1}"
   }
 
-  "{@file_name(at)} is {slice.printed_name()}, {rows}"
+  number = @cuts[..at + 1].count(each => not each.is_left_out())
+  last = @cuts.count(each => not each.is_left_out())
+  "{file_name(number, last)} is {slice.printed_name()}, {rows}"
 }

@@ -1,7 +1,7 @@
 // Tells artwork that was uploaded twice from rows that repeat by nature.
 import ./grid { Row }
-import ./overlap { identical_rows }
-import ./rows { are_blank, is_blank, nearby_changes }
+import ./overlap { identical_rows, repeats_at }
+import ./rows { are_blank, is_blank, is_one_shade, nearby_changes }
 
 // The number of identical rows across a join, unless a correct cut would explain them.
 pub fn repeated_artwork(upper: [Row], lower: [Row]) -> Size? {
@@ -25,12 +25,38 @@ fn is_distinctive(rows: [Row]) -> Bool {
 // Whether a slice is only blank space or a pattern, so that a sound episode may have it twice.
 pub fn is_background(rows: [Row]) -> Bool { are_blank(rows) or is_pattern(rows) }
 
+// One shorter run of rows over and over, at least twice in full, perhaps stopping partway.
+spec fn repeats_a_run(rows: [Row]) -> Bool {
+  any run in 1..=rows.size / 2 {
+    every y in run..rows.size { rows[y] == rows[y - run] }
+  }
+}
+
+pub spec fn is_panel_or_pattern(rows: [Row]) -> Bool {
+  rows.size > 0
+    and ((is_one_shade(rows[0]) and is_one_shade(rows[rows.size - 1])) or repeats_a_run(rows))
+}
+
 // Whether the artist may have drawn an overlap's rows twice, as a panel or as a pattern.
 pub fn may_be_meant(rows: [Row]) -> Bool {
+  claim result == is_panel_or_pattern(rows)
+
   (is_blank(rows[0]) and is_blank(rows[rows.size - 1])) or is_pattern(rows)
 }
 
-fn is_pattern(rows: [Row]) -> Bool { 2 * period_of(rows) <= rows.size }
+fn is_pattern(rows: [Row]) -> Bool {
+  require rows.size > 0
+  claim result == repeats_a_run(rows)
+
+  prove every run in 1..=rows.size {
+    repeats_at(rows[1..], rows.size - 1, rows, rows.size - run)
+      == every y in run..rows.size { rows[y] == rows[y - run] }
+  }
+
+  period = period_of(rows)
+  prove 1 <= period <= rows.size and every y in period..rows.size { rows[y] == rows[y - period] }
+  2 * period <= rows.size
+}
 
 fn period_of(rows: [Row]) -> Int { rows.size - identical_rows(rows[1..], rows) }
 
