@@ -108,6 +108,27 @@ fn check(files: [cli.File]) -> u8 {
 }
 
 fn repair_into(folder: Path, name: Str, files: [cli.File], keeps_order: Bool) {
+  // Nothing is written if the check would refuse the slices.
+  claim before save_episode(_, _) {
+    io.read never failed
+      and io.list_names never failed
+      and decode never failed
+      and every io.list_names(listed) returned listing {
+        first_unconverted(listed, listing) returned none
+      }
+  }
+
+  // What's saved and what's listed are one repair, of the slices that were read.
+  claim if succeeds {
+    any read_operands(_) returned slices {
+      repair_of(slices, keeps_order) is some(repair)
+        and save_episode(folder, repair.pictures(slices)) returned _
+        and io.printed() == repair.list(slices, name).bytes + "\n".bytes
+    }
+  }
+
+  claim before io.write_stdout(_) { save_episode returned _ }
+
   if io.exists(folder) { fail io.error(folder, :exists) }
 
   slices = read_operands(files)
@@ -121,6 +142,10 @@ fn repair_into(folder: Path, name: Str, files: [cli.File], keeps_order: Bool) {
 }
 
 fn run(options: Options) -> u8 {
+  // Only a repair writes anything.
+  claim never uses files except [files.read, save_episode]
+  claim if options.repair is none { save_episode never called }
+
   folder = options.repair else return check(options.slices)
   trimmed = folder.text().trim_end_chars("/")
   name = if trimmed.is_empty() { "/" } else { trimmed }
