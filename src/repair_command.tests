@@ -1,8 +1,10 @@
 // These tests run the real main with --repair, on a simulated machine.
+import random
 import server/scenarios { CommandResult, check_concurrent, main_host, run_command, write_file }
-import ./drawing { artwork }
+import ./decode { decode }
+import ./drawing { artwork, flat, hatched }
 import ./encode { encode }
-import ./grid { Grid }
+import ./grid { Grid, Row }
 import ./main
 
 fn with_tool(scene: fn()) { scenarios.run(main.main, autostart: false, scene) }
@@ -510,5 +512,60 @@ test "no kill, power cut or failing disk leaves a part that the check accepts" w
 
     after = files()
     for path, contents in before { expect after.get(path) == contents }
+  })
+}
+
+// Cuts a page of panels, gutters and patterns, with overlaps, lines, doubled slices and a stray.
+// Some of its grays need 16 bits.
+fn messy_episode(edit rng: random.Rng) -> List<List<Row>> {
+  deep: List<Row> = artwork(3, 9).map(row => row.map(gray => gray + 1))
+  parts: List<List<Row>> = [artwork(1, 7), artwork(2, 30), deep, hatched(30), flat(255, 6)]
+  var page = List<Row>(), slices = List<List<Row>>(), top = 0
+  for _ in 0..5 { page += parts[rng.below(parts.size)] }
+  while top < page.size {
+    bottom = min(top + rng.between(1, 25), page.size)
+    repeated = if rng.chance(0.5) { rng.below(top + 1) } else { 0 }
+    rows = flat(0, rng.below(2)) + page[top - repeated..bottom] + flat(0, rng.below(2))
+    slices += List.filled(if rng.chance(0.2) { 2 } else { 1 }, rows)
+    top = bottom
+  }
+
+  slices.insert(rng.below(slices.size), slices.remove(rng.below(slices.size)))
+  slices
+}
+
+// Crops a slice as an editor would, by words such as "rows 2-9".
+fn cropped(rows: [Row], words: Str) -> List<Row> {
+  if words == "whole" { return copy rows }
+  numbers = words.split_in(ascii_set(" -")).filter_map(word => word.to_int())
+  copy rows[numbers[0]..numbers[numbers.size - 1] + 1]
+}
+
+test "the listed cuts give the files, and the check follows them" (seed: u16) with scenarios {
+  with_tool(() => {
+    var rng = random.new(seed), sources = Map<Text, List<Row>>()
+    for at, rows in messy_episode(edit rng) { sources["ep/{at + 1}.pgm"] = rows }
+    for name, rows in sources { write_file(name, encode(Grid { rows })) }
+
+    is_settled = not run_command("ep").stdout.contains("don't settle an order")
+    if not is_settled { expect run_command("--repair out ep").exit_code == 2 }
+    outcome = run_command("--repair out {if is_settled { "" } else { "--keep-order " }}ep")
+    (list, some(report)) = outcome.stdout.cut_text("\n\n") else panic("there's no report")
+    expect run_command("out") == CommandResult { exit_code: outcome.exit_code, stdout: report }
+
+    var written = files(), trimmed = 0
+    written.retain((path, _) => not sources.has(path))
+    for line in list.lines()[1..] {
+      (subject, some(rest)) = line.trim().cut_text(" is ") else panic("it's no cut")
+      (source, words) = if rest == "left out" { (subject, none) } else { rest.cut_text(", ") }
+      rows = sources.swap_remove(source) else panic("a slice is listed twice")
+      trimmed += rows.size
+      kept = cropped(rows, words else continue)
+      expect decode(written.swap_remove("out/{subject}") else panic("it's not written")).rows
+        == kept
+      trimmed -= kept.size
+    }
+
+    expect sources.is_empty() and written.is_empty() and list.contains(", with {trimmed} row")
   })
 }
