@@ -96,3 +96,4 @@
   number of slices that are written, and at least three.
 - The total of trimmed rows has no commas, like an overlap's count.
 - A file or a link at FOLDER counts as already there, even a link that leads nowhere.
+- A repair whose list can't be printed exits with 2, and leaves the whole repaired episode.

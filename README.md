@@ -1,7 +1,8 @@
 # seams
 
 Checks the joins between the slices of a vertical comic. It lists the suspect joins with their pixel
-positions, and gives a likely order where the artwork settles one.
+positions, and gives a likely order where the artwork settles one. It can also repair the episode,
+into a new folder.
 
 ## Running it
 
@@ -89,6 +90,47 @@ lists every better fit, and ends with the names' order. Where neither the artwor
 tell, whole panels can still come out in the wrong order, and a second check will pass them. That's
 rare for one stray slice, but not for several that strayed together, so look over a suggested order.
 
+## Repairing an episode
+
+    tmp/seams --repair out example
+
+This reorders and trims the slices, and writes them to the new folder out. It lists the cuts, so that
+you can make them in the color originals too. Then it prints what `seams out` would, and exits with
+that check's code.
+
+```
+Repaired into out, in the likely order, with 3 rows trimmed
+  001.pgm is example/1.txt, whole
+  002.pgm is example/2.txt, rows 2-7
+  003.pgm is example/4.txt, whole
+  004.pgm is example/3.txt, whole
+  005.pgm is example/5.txt, rows 0-7
+  006.pgm is example/6.txt, whole
+
+6 slices, 48 px tall. No suspect joins.
+```
+
+The ranges are the rows that are kept, counted from 0 within each source slice.
+
+**A likely order can be wrong, so look over the list.** The check that follows can't tell if whole
+panels are in the wrong order. `--keep-order` always uses the given order, which is also used if
+there's no likely one. Without it, a repair is refused if the check lists better fits that don't
+settle an order.
+
+Each join of that order is judged once, between its two whole slices. Any hairline is removed, and so
+is the lower slice's copy of any overlap. But an overlap may be meant, and is kept, if its first and
+last rows are both blank, or if it's one shorter run of rows at least twice over. A slice with no
+rows left is left out. Breaks, shifts, thin lines, widths and repeated slices that aren't neighbors
+all stay. The files are P5 pictures, with a maximum of 255 if that holds their grays exactly, and
+otherwise 65535.
+
+A repair is also refused if anything is already at the folder's name, or if the check would refuse
+the slices. It then exits with 2 and writes nothing. The folder above the new one has to exist.
+
+Until every slice is saved, the folder also holds an empty file, unfinished.pgm, so the check refuses
+it. If a write fails, the repair removes what it wrote, as far as it can, and exits with 2. If it's
+stopped partway, remove the whole folder before you try again.
+
 ## What's proved and what's tested
 
 ### Proved
@@ -107,9 +149,9 @@ rare for one stray slice, but not for several that strayed together, so look ove
   is only tested, and a band of 1 to 4 rows there does count toward the ordinary change. Telling a
   thin gutter from a hairline is only tested.
 - **Thin lines.** If a join would be a break without the 1 to 4 blank rows that touch it, it's suspect
-  and the episode doesn't pass, unless a line like them is drawn nearby. A reported thin line has the
-  size and range of the whole blank band, and a break behind it. That a line nearby does excuse it is
-  only tested, as is finding the break itself.
+  and the episode doesn't pass, unless a line like them is drawn nearby, or they take up a whole
+  slice. A reported thin line has the size and range of the whole blank band, and a break behind it.
+  That a line nearby does excuse it is only tested, as is finding the break itself.
 - **What the advice rests on.** It comes from the score of each pair of these slices, judged as a
   join would be, and from the counting order of their printed names. A join with a thin line scores
   nothing, like any blank one. How well a score reflects the artwork is only tested.
@@ -130,6 +172,19 @@ rare for one stray slice, but not for several that strayed together, so look ove
   values, and noticing a cut in a P2 or text file, are only tested, on files cut at every byte.
 - **Folders.** There's no report if an unconverted slice was found in any folder that was named.
   Telling one by its name, or from a subfolder, is only tested.
+- **A repair's order.** It has each slice once. It's the likely order, or the given one if there's none
+  or it's to be kept. Unless it's to be kept, there's no repair while a better fit is unsettled.
+- **Trimming.** A row goes just if it's in a hairline that was found at one of its slice's joins, or in
+  the lower copy of an overlap that's neither blank at both ends nor a pattern. No row loses its last
+  copy, unless a hairline has those same pixels. Finding the hairlines and overlaps is only tested.
+- **A repair's files.** One picture is made from the kept rows of each remaining slice, in order, and
+  all are saved before the list is printed. That they read back with the same grays is only tested.
+  So are their names, the list's wording and figures, and the check that follows it.
+- **What a repair touches.** Without `--repair`, or if a slice or folder was refused, nothing is
+  written. Files are saved and removed only after the repair has itself made their folder.
+  unfinished.pgm is saved before any slice, and stays until they're all saved or all removed. That
+  an existing folder is never taken for a new one is only tested. So is that the check refuses what's
+  left, after a simulated kill, power cut or disk failure, and that one of two racing repairs is refused.
 
 ### Checked on every run
 
