@@ -146,6 +146,11 @@ fn run(options: Options) -> u8 {
   claim never uses files except [files.read, save_episode]
   claim if options.repair is none { save_episode never called }
 
+  // Apart from a repair's list, the output and the exit code are those of one check.
+  claim never uses io.write_stdout except [check, repair_into]
+  claim if options.repair is none { repair_into never called }
+  claim if succeeds { check.calls.size == 1 and check returned result }
+
   folder = options.repair else return check(options.slices)
   trimmed = folder.text().trim_end_chars("/")
   name = if trimmed.is_empty() { "/" } else { trimmed }

@@ -16,6 +16,7 @@ pub fn save_episode(folder: Path, pictures: [Picture]) {
     file_details.make_folder,
     add_file,
     remove_file,
+    unmark,
     io.remove_folder_if_empty,
   ]
   claim before add_file(place, _, _) {
@@ -26,12 +27,21 @@ pub fn save_episode(folder: Path, pictures: [Picture]) {
     place == folder and file_details.make_folder(folder) returned _
   }
 
+  claim before unmark(place) {
+    place == folder and file_details.make_folder(folder) returned _
+  }
+
   claim before io.remove_folder_if_empty(place) {
     place == folder and file_details.make_folder(folder) returned _
   }
 
   // The marker comes before any slice, and stays until they're all saved or all removed.
   claim before add_file(_, name, _) { name == marker or add_file(folder, marker, []) returned _ }
+  claim before add_file(_, _, _) { unmark never called }
+  claim before remove_file(_, name) {
+    any picture in pictures { name == picture.name }
+  }
+
   claim before unmark(_) {
     (is_saved(folder, pictures) and remove_file never called)
       or every picture in pictures { remove_file(folder, picture.name) returned _ }
@@ -67,8 +77,13 @@ fn discard(folder: Path, pictures: [Picture]) {
   _ = io.remove_folder_if_empty(folder)
 }
 
-fn unmark(folder: Path) { remove_file(folder, marker) }
+fn unmark(folder: Path) { io.remove("{folder}/{marker}") }
 
-fn add_file(folder: Path, name: Str, contents: [u8]) { io.save_new("{folder}/{name}", contents) }
+fn add_file(folder: Path, name: Str, contents: [u8]) {
+  // It can't replace a file.
+  claim never uses files except [io.save_new]
+
+  io.save_new("{folder}/{name}", contents)
+}
 
 fn remove_file(folder: Path, name: Str) { io.remove("{folder}/{name}") }
