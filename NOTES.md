@@ -1,8 +1,9 @@
 # Notes
 
 ## Open questions
-- **Should a repair make the folders above FOLDER?** Taken as no, as for `mkdir`. If one is missing,
-  that's a failure to write.
+- **What if FOLDER already has a 001.pgm, or another name that the repair needs?** The ticket says to
+  write the slices there, but rule 14 says to replace nothing. So the repair is refused, as in
+  "ep12/001.pgm: already exists", even if an earlier repair wrote that very file.
 
 ## Rules that must always hold
 1. Blank space between panels is never evidence for or against an order.
@@ -95,5 +96,14 @@
 - A repaired slice's maximum depends only on its own kept rows. Its name has as many digits as the
   number of slices that are written, and at least three.
 - The total of trimmed rows has no commas, like an overlap's count.
-- A file or a link at FOLDER counts as already there, even a link that leads nowhere.
+- A repair uses a folder that's at FOLDER, and makes one if nothing is. A file or a link there is
+  refused, even a link that leads to a folder or nowhere, and even with a final slash.
+- A repair doesn't make the folders above FOLDER. If one is missing, that's a failure to write.
+- A repair that fails removes FOLDER only if it made it.
+- The check after a repair takes in every slice in FOLDER, even an old 007.pgm after six new slices, or
+  the source slices if they lie in FOLDER itself. If that check can't be made, the list is still
+  printed, the repaired slices stay, and the exit code is 2.
+- If FOLDER already has an unfinished.pgm, it stays, and a repair marks its own work with the first
+  free name of unfinished-2.pgm, unfinished-3.pgm and so on.
+- Repairs into one folder take turns to write, unless its disk has no locks.
 - A repair whose list can't be printed exits with 2, and leaves the whole repaired episode.
