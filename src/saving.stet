@@ -7,27 +7,11 @@ import file_details
 import io
 import ./repair { Picture }
 
-const marker = "unfinished.pgm"
-
 // Fails with `exists` if anything is at `folder`.
 pub fn save_episode(folder: Path, pictures: [Picture]) {
   // Nothing is saved or removed except inside the folder, once this call has made it.
-  claim never uses files except [
-    file_details.make_folder,
-    add_file,
-    remove_file,
-    unmark,
-    io.remove_folder_if_empty,
-  ]
-  claim before add_file(place, _, _) {
-    place == folder and file_details.make_folder(folder) returned _
-  }
-
-  claim before remove_file(place, _) {
-    place == folder and file_details.make_folder(folder) returned _
-  }
-
-  claim before unmark(place) {
+  claim never uses files except [file_details.make_folder, fill, io.remove_folder_if_empty]
+  claim before fill(place, _, _) {
     place == folder and file_details.make_folder(folder) returned _
   }
 
@@ -35,55 +19,97 @@ pub fn save_episode(folder: Path, pictures: [Picture]) {
     place == folder and file_details.make_folder(folder) returned _
   }
 
+  claim if succeeds {
+    fill(folder, _, pictures) returned _ and fill.calls.size == 1
+  }
+
+  file_details.make_folder(folder, 0o777)
+  fill(folder, "unfinished.pgm", pictures) catch e {
+    _ = io.remove_folder_if_empty(folder) catch _ {}
+    fail e
+  }
+}
+
+fn fill(folder: Path, marker: Str, pictures: [Picture]) {
+  // It writes and removes only files that it has itself created in the folder.
+  claim never uses files except [
+    create_file,
+    io.File.add,
+    io.File.sync,
+    io.sync,
+    remove_file,
+    unmark,
+  ]
+  claim before create_file(place, _) { place == folder }
+  claim before remove_file(place, name) { create_file(place, name) returned _ }
+  claim before unmark(place, name) { name == marker and create_file(place, name) returned _ }
+
   // The marker comes before any slice, and stays until they're all saved or all removed.
-  claim before add_file(_, name, _) { name == marker or add_file(folder, marker, []) returned _ }
-  claim before add_file(_, _, _) { unmark never called }
+  claim before create_file(_, name) { name == marker or create_file(folder, marker) returned _ }
+  claim before create_file(_, _) { unmark never called }
   claim before remove_file(_, name) {
     any picture in pictures { name == picture.name }
   }
 
-  claim before unmark(_) {
+  claim before unmark(_, _) {
     (is_saved(folder, pictures) and remove_file never called)
-      or every picture in pictures { remove_file(folder, picture.name) returned _ }
+      or every create_file(_, name) returned _ {
+        name == marker or remove_file(folder, name) returned _
+      }
   }
 
   claim if succeeds {
-    is_saved(folder, pictures) and unmark(folder) returned _ and discard never called
+    is_saved(folder, pictures) and unmark(folder, marker) returned _ and discard never called
   }
 
-  file_details.make_folder(folder, 0o777)
-  fill(folder, pictures) catch e {
+  marker_file = create_file(folder, marker)
+  var created = 0
+  {
+    marker_file.sync()
+    io.sync(folder)
+    for picture in pictures {
+      file = create_file(folder, picture.name)
+      created += 1
+      file.add(picture.contents)
+      file.sync()
+    }
+
+    io.sync(folder)
+  } catch e {
     // The first failure is the one to report. Whatever can't be removed stays marked.
-    discard(folder, pictures) catch _ {}
+    discard(folder, marker, pictures[..created]) catch _ {}
     fail e
   }
 
-  unmark(folder)
+  unmark(folder, marker)
 }
 
 spec fn is_saved(folder: Path, pictures: [Picture]) -> Bool {
-  every picture in pictures { add_file(folder, picture.name, picture.contents) returned _ }
+  every picture in pictures {
+    any create_file(place, name) returned file {
+      place == folder
+        and name == picture.name
+        and any io.File.add(target, contents) returned _ {
+          target.name == file.name and contents == picture.contents
+        }
+        and any io.File.sync(target) returned _ { target.name == file.name }
+    }
+  }
 }
 
-fn fill(folder: Path, pictures: [Picture]) {
-  add_file(folder, marker, [])
-  for picture in pictures { add_file(folder, picture.name, picture.contents) }
+fn discard(folder: Path, marker: Str, created: [Picture]) {
+  for picture in created { remove_file(folder, picture.name) }
+  unmark(folder, marker)
 }
 
-// A save that failed may have left its file too, so every name is removed before the marker.
-fn discard(folder: Path, pictures: [Picture]) {
-  for picture in pictures { remove_file(folder, picture.name) }
-  unmark(folder)
-  _ = io.remove_folder_if_empty(folder)
-}
+fn unmark(folder: Path, marker: Str) { io.remove("{folder}/{marker}") }
 
-fn unmark(folder: Path) { io.remove("{folder}/{marker}") }
+// Unlike a save, this has created nothing if it fails, so a repair knows which files are its own.
+fn create_file(folder: Path, name: Str) -> io.File {
+  // It can't open or replace a file that's already there.
+  claim never uses files except [io.create_new]
 
-fn add_file(folder: Path, name: Str, contents: [u8]) {
-  // It can't replace a file.
-  claim never uses files except [io.save_new]
-
-  io.save_new("{folder}/{name}", contents)
+  io.create_new("{folder}/{name}", none)
 }
 
 fn remove_file(folder: Path, name: Str) { io.remove("{folder}/{name}") }

@@ -51,6 +51,13 @@ test "a full disk leaves nothing" {
   expect io.list_names(".") == []
 }
 
+test "a power cut leaves no hidden file, so all that's left can be seen and removed" {
+  Disk.power_loss_after = each(0..most_changes)
+  save_episode("out", episode) catch _ {}
+  Disk.restart(each(0..10))
+  expect Fs.files.keys().all(path => path.starts_with("out/00") or path == "out/unfinished.pgm")
+}
+
 // The faults below reach past the last change of a save and of its cleanup.
 const most_changes = 45
 
