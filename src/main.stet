@@ -9,14 +9,14 @@ import ./episode { Slice }
 import ./file_names { slice_names, unconverted_names }
 import ./repair { repair_of }
 import ./report
-import ./saving { save_episode }
+import ./saving { is_folder, save_episode }
 
 // Checks the joins between the slices of a vertical comic.
 // Exits with 0 if nothing is suspect, 1 if something is, and 2 if the check or repair couldn't be
 // made.
 data Options {
   slices: Files,      // PGM pictures or grids of numbers, from top to bottom, or a folder of them
-  repair: cli.File?,  // reorder and trim the slices into this new folder, and check that
+  repair: cli.File?,  // reorder and trim the slices into FOLDER, which needn't be new, and check it
   keep_order: Bool,   // repair in the given order, even if another is likely
 } where repair is not none or not keep_order, "--keep-order needs --repair"
 
@@ -129,7 +129,7 @@ fn repair_into(folder: Path, name: Str, files: [cli.File], keeps_order: Bool) {
 
   claim before io.write_stdout(_) { save_episode returned _ }
 
-  if io.exists(folder) { fail io.error(folder, :exists) }
+  if io.exists(folder) and not is_folder(folder) { fail io.error(folder, :exists) }
 
   slices = read_operands(files)
   repair = repair_of(slices, keeps_order) else {
@@ -155,9 +155,9 @@ fn run(options: Options) -> u8 {
   trimmed = folder.text().trim_end_chars("/")
   name = if trimmed.is_empty() { "/" } else { trimmed }
   repair_into(folder.path(), name, options.slices, options.keep_order) catch io.Error(e) {
-    fail Trouble {
-      message: if e.reason is :exists { "{name}: already exists" } else { e.unquoted() },
-    }
+    if e.reason is not :exists { fail Trouble { message: e.unquoted() } }
+    taken = e.path.replace("//", "/").trim_end_chars("/")  // FOLDER may have a final slash.
+    fail Trouble { message: "{taken}: already exists" }
   }
 
   check([folder])

@@ -133,7 +133,7 @@ test "an episode is reordered and trimmed, once" with scenarios {
       Repeated slices
         want.txt at y=8 is identical to out/002.pgm at y=0
       """)
-    expect_refusal("--repair out ep", "out: already exists")
+    expect_refusal("--repair out ep", "out/001.pgm: already exists")
     expect_output("--repair kept --keep-order ep", 1, """
       Repaired into kept, in the given order, with 2 rows trimmed
         001.pgm is ep/1.txt, whole
@@ -448,19 +448,53 @@ test "the folder is named without a final slash, and holds only the slices" with
     expect_output("--repair out/ ep", 0, repaired)
     expect files().keys().filter(path => not path.starts_with("ep/")).sorted()
       == ["out/001.pgm", "out/002.pgm", "out/003.pgm"]
-    expect_refusal("--repair out/ ep", "out: already exists")
+    expect_refusal("--repair out/ ep", "out/001.pgm: already exists")
   })
 }
 
-test "anything that's already at the folder is refused" with scenarios {
+test "a file at the folder's name is refused" with scenarios {
+  with_tool(() => {
+    write_episode()
+    expect_refusal("--repair ep/1.pgm ep", "ep/1.pgm: already exists")
+    expect_refusal("--repair ep/1.pgm/ ep", "ep/1.pgm: already exists")
+  })
+}
+
+test "a folder that's already there is used" with scenarios {
+  name = each("empty", ".", "/")
   with_tool(() => {
     write_episode()
     main_host().edit_disk(disk => { disk.folders["empty"] = true })
-    for name in ["empty", "ep", "ep/1.pgm", ".", "/"] {
-      expect_refusal("--repair {name} ep", "{name}: already exists")
-    }
+    expect_output("--repair {name} ep", 0, repaired.replace("into out", "into {name}"))
+  })
+}
 
-    expect_refusal("--repair ep/1.pgm/ ep", "ep/1.pgm: already exists")
+test "a repair into its own source folder keeps the sources, and the check takes them in"
+    with scenarios {
+  with_tool(() => {
+    write_episode()
+    before = files()
+    outcome = run_command("--repair ep ep")
+    report = run_command("ep").stdout
+    expect outcome.exit_code == 1 and outcome.stdout.ends_with("rows 2-11\n\n{report}")
+    expect report.starts_with("6 slices, 62 px tall.")
+    for path, contents in before { expect files().get(path) == contents }
+    expect_refusal("--repair ep --keep-order ep", "ep/001.pgm: already exists")
+  })
+}
+
+test "the slices stay if the check that follows can't be made" with scenarios {
+  other = each("script.txt", "4.png")
+  with_tool(() => {
+    write_episode()
+    write_file("out/{other}", "Episode 12\n")
+    outcome = run_command("--repair out ep")
+    stderr = run_command("out").stderr
+    expect stderr.starts_with("seams: out/{other}: ")
+    expect outcome
+      == CommandResult { exit_code: 2, stdout: "{repaired.cut_text("\n\n").0}\n\n", stderr }
+    expect files().keys().filter(path => path.starts_with("out/")).sorted()
+      == ["out/001.pgm", "out/002.pgm", "out/003.pgm", "out/{other}"]
   })
 }
 

@@ -1,4 +1,4 @@
-// Saves a repaired episode as a new folder.
+// Saves a repaired episode into a folder, beside whatever is already there.
 //
 // Until every slice is on the disk, the folder also holds an empty one, so the check refuses it.
 // Filling a hidden folder and renaming it wouldn't do, since a kill would leave part of an episode
@@ -7,14 +7,23 @@ import file_details
 import io
 import ./repair { Picture }
 
-// Fails with `exists` if anything is at `folder`.
+// A link doesn't count, wherever it leads.
+pub fn is_folder(path: Path) -> Bool { io.stat_no_follow(path)?.kind == :folder }
+
+// Fails with `exists` if a file or a link is at `folder`, or if a picture's name is taken.
 pub fn save_episode(folder: Path, pictures: [Picture]) {
-  // Nothing is saved or removed except inside the folder, once this call has made it.
-  claim never uses files except [file_details.make_folder, fill, io.remove_folder_if_empty]
+  // Nothing is written except inside the folder, once every picture's name has been found free.
+  claim never uses files except [
+    files.read,
+    file_details.make_folder,
+    fill,
+    io.remove_folder_if_empty,
+  ]
   claim before fill(place, _, _) {
-    place == folder and file_details.make_folder(folder) returned _
+    place == folder and every picture in pictures { has_name(folder, picture.name) returned false }
   }
 
+  // A folder that was already there is never removed, even if it's empty.
   claim before io.remove_folder_if_empty(place) {
     place == folder and file_details.make_folder(folder) returned _
   }
@@ -23,12 +32,38 @@ pub fn save_episode(folder: Path, pictures: [Picture]) {
     fill(folder, _, pictures) returned _ and fill.calls.size == 1
   }
 
-  file_details.make_folder(folder, 0o777)
-  fill(folder, "unfinished.pgm", pictures) catch e {
-    _ = io.remove_folder_if_empty(folder) catch _ {}
+  is_new = make_if_missing(folder)
+  add_episode(folder, pictures) catch e {
+    if is_new {
+      _ = io.remove_folder_if_empty(folder) catch _ {}
+    }
+
     fail e
   }
 }
+
+// Returns whether this call made the folder.
+fn make_if_missing(folder: Path) -> Bool {
+  if is_folder(folder) { return false }
+
+  file_details.make_folder(folder, 0o777) catch e {
+    // Another repair may have just made it.
+    if e.reason is :exists and is_folder(folder) { return false }
+    fail e
+  }
+
+  true
+}
+
+fn add_episode(folder: Path, pictures: [Picture]) {
+  for picture in pictures {
+    if has_name(folder, picture.name) { fail io.error("{folder}/{picture.name}", :exists) }
+  }
+
+  fill(folder, "unfinished.pgm", pictures)
+}
+
+fn has_name(folder: Path, name: Str) -> Bool { io.exists("{folder}/{name}") }
 
 fn fill(folder: Path, marker: Str, pictures: [Picture]) {
   // It writes and removes only files that it has itself created in the folder.

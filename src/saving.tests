@@ -30,19 +30,43 @@ test "the folder has the pictures and nothing else, even after a power cut" {
   expect is_whole() and io.list_names(".") == ["out"]
 }
 
-test "whatever is at the folder's name is left alone" {
+test "a file or a link at the folder's name is left alone, and so is an earlier slice" {
   io.make_folders("empty")
   io.make_folders("full")
   io.save("full/001.pgm", "mine")
   io.save("file", "mine")
-  file_details.make_symlink("nowhere", "link")
+  targets: List<Path> = ["nowhere", "empty", "file"]
+  file_details.make_symlink(targets[each(0..3)], "link")
   before = copy Fs.files
-  expect save_episode("./{each("empty", "full", "file", "link")}", episode) fails io.Error {
+  expect save_episode("./{each("full", "file", "link")}", episode) fails io.Error {
     reason: :exists,
     ..,
   }
 
   expect Fs.files == before and io.list_names(".") == ["empty", "file", "full", "link"]
+}
+
+test "nothing is written if a file, a folder or a link has a slice's name" {
+  io.make_folders("out")
+  Fs.ignores_case = true
+  name = each("001.pgm", "003.pgm", "003.PGM")
+  match each(0..3) {
+    0 => io.save("out/{name}", episode[0].contents)
+    1 => io.make_folders("out/{name}")
+    else => file_details.make_symlink("nowhere", "out/{name}")
+  }
+
+  before = copy Fs.files
+  Fs.free_bytes = 0
+  expect save_episode("out", episode) fails io.Error { reason: :exists, .. }
+  expect Fs.files == before and io.list_names("out") == [name]
+}
+
+test "a full disk leaves an empty folder that was already there" {
+  io.make_folders("out")
+  Fs.free_bytes = each(0..39)
+  expect save_episode("out", episode) fails io.Error { reason: :full, .. }
+  expect io.list_names("out") == []
 }
 
 test "a full disk leaves nothing" {

@@ -48,3 +48,4 @@ expect_text out '  002.pgm is bottom, whole'
 
 expect_exit 0 "$PROGRAM" --help
 expect_text out usage
+expect_text out "FOLDER, which needn't be new"
