@@ -7,23 +7,23 @@ import ./encode { encode }
 import ./grid { Grid, Row }
 import ./main
 
-fn with_tool(scene: fn()) { scenarios.run(main.main, autostart: false, scene) }
+pub fn with_tool(scene: fn()) { scenarios.run(main.main, autostart: false, scene) }
 
-fn write_lines(path: Str, lines: Str) { write_file(path, "{lines}\n") }
+pub fn write_lines(path: Str, lines: Str) { write_file(path, "{lines}\n") }
 
 fn files() -> Map<Text, List<u8>> { main_host().edit_disk(disk => copy disk.files) }
 
-fn has_folder(path: Str) -> Bool { main_host().edit_disk(disk => disk.is_folder(path)) }
+pub fn has_folder(path: Str) -> Bool { main_host().edit_disk(disk => disk.is_folder(path)) }
 
 // The command also has to leave every file that was there as it was.
-fn expect_output(command: Str, exit_code: u8, expected: Str) {
+pub fn expect_output(command: Str, exit_code: u8, expected: Str) {
   before = files()
   expect run_command(command) == CommandResult { exit_code, stdout: "{expected}\n" }
   after = files()
   for path, contents in before { expect after.get(path) == contents }
 }
 
-fn expect_refusal(command: Str, message: Str) {
+pub fn expect_refusal(command: Str, message: Str) {
   before = (files(), has_folder("out"))
   expect run_command(command) == CommandResult { exit_code: 2, stderr: "seams: {message}\n" }
   expect (files(), has_folder("out")) == before
@@ -410,6 +410,12 @@ test "an unsettled order is refused, unless the given one is to be kept" with sc
       "--repair out ep",
       "the order isn't settled, so name the slices in order or add --keep-order",
     )
+    write_lines("out/thumbnail.png", "thumbnail")
+    expect_refusal(
+      "--repair out ep",
+      "the order isn't settled, so name the slices in order or add --keep-order",
+    )
+    expect_refusal("out", "out: there are no .pgm or .txt slices")
     expect_output("--repair out --keep-order ep", 1, """
       Repaired into out, in the given order, with 0 rows trimmed
         001.pgm is ep/1.txt, whole
