@@ -532,15 +532,19 @@ test "a failure to write says why, and the repair can be run again" with scenari
 }
 
 test "of two repairs into one folder, one is refused" with scenarios {
+  is_there = each(false, true)
   with_tool(() => {
     write_episode()
+    if is_there { write_file("out/script.md", "Episode 12") }
     check_concurrent("--repair out ep", "--repair out --keep-order ep")
   })
 }
 
 test "no kill, power cut or failing disk leaves a part that the check accepts" with scenarios {
+  is_there = each(false, true)
   with_tool(() => {
     write_episode()
+    if is_there { write_file("out/script.md", "Episode 12") }
     before = files()
     var outcome = CommandResult {}
     simulate(() => { outcome = run_command("--repair out ep") })

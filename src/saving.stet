@@ -16,6 +16,7 @@ pub fn save_episode(folder: Path, pictures: [Picture]) {
   claim never uses files except [
     files.read,
     file_details.make_folder,
+    wait_for_turn,
     fill,
     io.remove_folder_if_empty,
   ]
@@ -56,11 +57,29 @@ fn make_if_missing(folder: Path) -> Bool {
 }
 
 fn add_episode(folder: Path, pictures: [Picture]) {
+  _lock = wait_for_turn(folder)
   for picture in pictures {
     if has_name(folder, picture.name) { fail io.error("{folder}/{picture.name}", :exists) }
   }
 
-  fill(folder, "unfinished.pgm", pictures)
+  fill(folder, free_marker(folder), pictures)
+}
+
+// This keeps a repair that loses a race from leaving its marker in the way of the winner's check.
+// No file's safety rests on it, so a disk that has no locks goes without.
+fn wait_for_turn(folder: Path) -> io.Lock? {
+  io.lock("{folder}/") catch io.Error { reason: :unsupported, .. } { return none }
+}
+
+// The usual name may be the editor's own file, or the marker of a repair that was stopped.
+fn free_marker(folder: Path) -> Text {
+  var marker = "unfinished.pgm", number = 1
+  while has_name(folder, marker) {
+    number += 1
+    marker = "unfinished-{number}.pgm"
+  }
+
+  marker
 }
 
 fn has_name(folder: Path, name: Str) -> Bool { io.exists("{folder}/{name}") }
@@ -97,11 +116,10 @@ fn fill(folder: Path, marker: Str, pictures: [Picture]) {
     is_saved(folder, pictures) and unmark(folder, marker) returned _ and discard never called
   }
 
-  marker_file = create_file(folder, marker)
+  _ = create_file(folder, marker)
   var created = 0
   {
-    marker_file.sync()
-    io.sync(folder)
+    io.sync(folder)  // A power cut mustn't keep a slice and lose the marker.
     for picture in pictures {
       file = create_file(folder, picture.name)
       created += 1

@@ -62,6 +62,29 @@ test "nothing is written if a file, a folder or a link has a slice's name" {
   expect Fs.files == before and io.list_names("out") == [name]
 }
 
+test "a disk that has no locks, or no links, can be saved to" {
+  Fs.has_flock = false
+  Fs.supports_links = false
+  save_episode("out", episode)
+  expect is_whole()
+}
+
+test "files that are named like the marker stay as they were" {
+  Fs.files["out/unfinished.pgm"] = "P5 2 1 255\nxy"
+  Fs.files["out/unfinished-2.pgm"] = []
+  var expected = copy Fs.files
+  for picture in episode { expected["out/{picture.name}"] = picture.contents }
+  save_episode("out", episode)
+  expect Fs.files == expected
+}
+
+test "a file that takes a slice's name at the last moment isn't replaced or removed" {
+  Fs.files["out/{each("unfinished.pgm", "001.pgm", "002.pgm", "003.pgm")}"] = "mine"
+  before = copy Fs.files
+  expect fill("out", "unfinished.pgm", episode) fails io.Error { reason: :exists, .. }
+  expect Fs.files == before
+}
+
 test "a full disk leaves an empty folder that was already there" {
   io.make_folders("out")
   Fs.free_bytes = each(0..39)
@@ -100,4 +123,34 @@ test "no power cut leaves a part that the check accepts, even while a full disk 
   save_episode("out", episode) catch _ {}
   Disk.restart(each(0..10))
   expect is_refused() or is_whole()
+}
+
+// Saves beside a slice that the check accepts, which may have the marker's name.
+fn expect_no_harm_beside_a_slice(save: fn()) {
+  name = each("credits.pgm", "unfinished.pgm")
+  io.make_folders("out")
+  io.save("out/{name}", "P5 2 1 255\nxy")
+  before = copy Fs.files
+  var whole = copy before
+  for picture in episode { whole["out/{picture.name}"] = picture.contents }
+  save()
+  expect Fs.files.get("out/{name}") == before.get("out/{name}")
+  expect Fs.files == before or Fs.files == whole or is_refused()
+}
+
+test "no one or two failures harm a folder that was already there" {
+  expect_no_harm_beside_a_slice(() => {
+    Fs.failing_changes = [each(0..most_changes), each(0..most_changes)]
+    save_episode("out", episode) catch _ {}
+    Fs.failing_changes = []
+  })
+}
+
+test "no power cut harms a folder that was already there, even while a full disk is cleared" {
+  expect_no_harm_beside_a_slice(() => {
+    Fs.free_bytes = each(30, 1000)
+    Disk.power_loss_after = each(0..most_changes)
+    save_episode("out", episode) catch _ {}
+    Disk.restart(each(0..10))
+  })
 }
