@@ -68,6 +68,8 @@ fn add_episode(folder: Path, pictures: [Picture]) {
 // This keeps a repair that loses a race from leaving its marker in the way of the winner's check.
 // No file's safety rests on it, so a disk that has no locks goes without.
 fn wait_for_turn(folder: Path) -> io.Lock? {
+  claim never uses files except [io.lock]
+
   io.lock("{folder}/") catch io.Error { reason: :unsupported, .. } { return none }
 }
 
@@ -99,7 +101,8 @@ fn fill(folder: Path, marker: Str, pictures: [Picture]) {
   claim before unmark(place, name) { name == marker and create_file(place, name) returned _ }
 
   // The marker comes before any slice, and stays until they're all saved or all removed.
-  claim before create_file(_, name) { name == marker or create_file(folder, marker) returned _ }
+  claim before io.sync(_) { create_file(folder, marker) returned _ }
+  claim before create_file(_, name) { name == marker or io.sync(folder) returned _ }
   claim before create_file(_, _) { unmark never called }
   claim before remove_file(_, name) {
     any picture in pictures { name == picture.name }
@@ -117,12 +120,18 @@ fn fill(folder: Path, marker: Str, pictures: [Picture]) {
   }
 
   _ = create_file(folder, marker)
-  var created = 0
+  var created = List<Text>()
   {
     io.sync(folder)  // A power cut mustn't keep a slice and lose the marker.
     for picture in pictures {
+      invariant every name in created {
+        create_file(folder, name) returned _ and any each in pictures { each.name == name }
+      }
+
+      invariant every create_file(_, name) returned _ { name == marker or created.has(name) }
+
       file = create_file(folder, picture.name)
-      created += 1
+      created.push(picture.name)
       file.add(picture.contents)
       file.sync()
     }
@@ -130,7 +139,7 @@ fn fill(folder: Path, marker: Str, pictures: [Picture]) {
     io.sync(folder)
   } catch e {
     // The first failure is the one to report. Whatever can't be removed stays marked.
-    discard(folder, marker, pictures[..created]) catch _ {}
+    discard(folder, marker, created) catch _ {}
     fail e
   }
 
@@ -138,7 +147,8 @@ fn fill(folder: Path, marker: Str, pictures: [Picture]) {
 }
 
 spec fn is_saved(folder: Path, pictures: [Picture]) -> Bool {
-  every picture in pictures {
+  are_names_synced = after create_file(_, _) returned _ { io.sync(folder) returned _ }
+  are_names_synced and io.File.add.calls.size == pictures.size and every picture in pictures {
     any create_file(place, name) returned file {
       place == folder
         and name == picture.name
@@ -150,8 +160,13 @@ spec fn is_saved(folder: Path, pictures: [Picture]) -> Bool {
   }
 }
 
-fn discard(folder: Path, marker: Str, created: [Picture]) {
-  for picture in created { remove_file(folder, picture.name) }
+fn discard(folder: Path, marker: Str, created: [Text]) {
+  for at, name in created {
+    invariant every removed in created[..at] { remove_file(folder, removed) returned _ }
+
+    remove_file(folder, name)
+  }
+
   unmark(folder, marker)
 }
 
