@@ -613,3 +613,32 @@ test "the listed cuts give the files, and the check follows them" (seed: u16) wi
     expect sources.is_empty() and written.is_empty() and list.contains(", with {trimmed} row")
   })
 }
+
+// Repairs a messy episode into a folder that has these files, or isn't there if there are none.
+fn list_and_slices(seed: u16, others: [Text]) -> (Text, Map<Text, List<u8>>) {
+  var list = "", written = Map<Text, List<u8>>()
+  with_tool(() => {
+    var rng = random.new(seed)
+    for at, rows in messy_episode(edit rng) { write_file("ep/{at + 1}.pgm", encode(Grid { rows })) }
+    for name in others {
+      write_file("out/{name}", encode(Grid { rows: artwork(1, 7) }))
+    }
+
+    before = files()
+    outcome = run_command("--repair out --keep-order ep")
+    (cuts, some(report)) = outcome.stdout.cut_text("\n\n") else panic("there's no report")
+    expect run_command("out") == CommandResult { exit_code: outcome.exit_code, stdout: report }
+
+    list = cuts
+    written = files()
+    for path, contents in before { expect written.swap_remove(path) == contents }
+  })
+
+  (list, written)
+}
+
+test "the slices and the list are the same whether or not the folder was there" (seed: u16)
+    with scenarios {
+  others: List<Text> = ["000.pgm", "0001.pgm", "001.txt", "2.pgm", "999.pgm", "unfinished.pgm"]
+  expect list_and_slices(seed, others) == list_and_slices(seed, [])
+}

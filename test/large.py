@@ -59,6 +59,15 @@ assert run.stdout.endswith("\n\n100 slices, 128000 px tall. No suspect joins.\n"
 assert sorted(os.listdir("mended")) == [f"{number:03}.pgm" for number in range(1, 101)]
 assert b"".join(pixels_of(path) for path in sorted(glob.glob("mended/*"))) == b"".join(art)
 
+# A folder that's already there gets the same slices and the same list.
+os.mkdir("made")
+with open("made/script.md", "w") as file:
+    file.write("Episode 12\n")
+again = seams("--repair", "made", "long")
+assert (again.returncode, again.stdout) == (0, run.stdout.replace("mended", "made")), again
+assert sorted(os.listdir("made")) == sorted(os.listdir("mended")) + ["script.md"]
+assert all(pixels_of(f"made/{name}") == pixels_of(f"mended/{name}") for name in os.listdir("mended"))
+
 # A repair that's killed as it writes leaves a folder that's refused, or else the whole episode.
 repair = subprocess.Popen(
     [os.environ["PROGRAM"], "--repair", "killed", "--keep-order", "mended"],

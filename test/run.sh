@@ -46,6 +46,30 @@ test ! -e nowhere
 expect_exit 0 "$PROGRAM" --repair=mended top bottom
 expect_text out '  002.pgm is bottom, whole'
 
+# A link to a folder is refused too, though that folder can be used by its own name.
+mkdir -p made/raw
+cp top made/raw/1.txt
+cp bottom made/raw/2.txt
+ln -s made shortcut
+for name in shortcut shortcut/; do
+  expect_exit 2 "$PROGRAM" --repair "$name" made/raw
+  expect_text err 'seams: shortcut: already exists'
+done
+test "$(ls -A made)" = raw
+
+# A link that leads out of the repair's folder isn't followed.
+ln -s ../top made/linked
+expect_exit 2 "$PROGRAM" --repair made made/linked
+expect_text err 'seams: made/linked: access is denied'
+
+expect_exit 0 "$PROGRAM" --repair made made/raw
+cmp made/001.pgm mended/001.pgm
+cmp made/002.pgm mended/002.pgm
+
+expect_exit 2 "$PROGRAM" --repair made other
+expect_text err 'seams: made/001.pgm: already exists'
+cmp made/001.pgm mended/001.pgm
+
 expect_exit 0 "$PROGRAM" --help
 expect_text out usage
 expect_text out "FOLDER, which needn't be new"
