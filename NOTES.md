@@ -4,6 +4,9 @@
 - **What if FOLDER already has a 001.pgm, or another name that the repair needs?** The ticket says to
   write the slices there, but rule 14 says to replace nothing. So the repair is refused, as in
   "ep12/001.pgm: already exists", even if an earlier repair wrote that very file.
+- **Should `--repair ep12 ep12/raw` work if raw is a link that leads out of ep12?** Taken as no, since
+  the program would need leave to read any file. It's refused with "access is denied", though
+  `seams ep12/raw` works. Name the place that the link leads to instead.
 
 ## Rules that must always hold
 1. Blank space between panels is never evidence for or against an order.

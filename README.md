@@ -2,7 +2,7 @@
 
 Checks the joins between the slices of a vertical comic. It lists the suspect joins with their pixel
 positions, and gives a likely order where the artwork settles one. It can also repair the episode,
-into a new folder.
+into a folder that needn't be new.
 
 ## Running it
 
@@ -94,7 +94,7 @@ rare for one stray slice, but not for several that strayed together, so look ove
 
     tmp/seams --repair out example
 
-This reorders and trims the slices, and writes them to the new folder out. It lists the cuts, so that
+This reorders and trims the slices, and writes them to the folder out. It lists the cuts, so that
 you can make them in the color originals too. Then it prints what `seams out` would, and exits with
 that check's code.
 
@@ -124,12 +124,20 @@ rows left is left out. Breaks, shifts, thin lines, widths and repeated slices th
 all stay. The files are P5 pictures, with a maximum of 255 if that holds their grays exactly, and
 otherwise 65535.
 
-A repair is also refused if anything is already at the folder's name, or if the check would refuse
-the slices. It then exits with 2 and writes nothing. The folder above the new one has to exist.
+The folder needn't be new or empty, and may be above the slices, as in `seams --repair ep12 ep12/raw`.
+If it's missing it's made, but the folder above it has to exist. The check that follows takes in every
+slice there, such as a credits slice, or one that's left from an earlier repair. If it can't be made,
+say because a script.txt isn't a slice, the repair says why and exits with 2, but keeps its slices.
+
+A repair never replaces anything. It's refused if the folder already has a name that it needs, such
+as 001.pgm, so move the earlier slices out before you repair again. It's also refused if a file or a
+link is at the folder's name, or if the check would refuse the slices that you name. It then exits
+with 2 and writes nothing.
 
 Until every slice is saved, the folder also holds an empty file, unfinished.pgm, so the check refuses
-it. If a write fails, the repair removes what it wrote, as far as it can, and exits with 2. If it's
-stopped partway, remove the whole folder before you try again.
+it. If that name is taken, it's unfinished-2.pgm, and so on. If a write fails, the repair removes what
+it wrote, as far as it can, and exits with 2. If it's stopped partway, remove the numbered slices
+that it wrote, and then that empty file, before you try again.
 
 ## What's proved and what's tested
 
@@ -178,13 +186,16 @@ stopped partway, remove the whole folder before you try again.
   the lower copy of an overlap that's neither blank at both ends nor a pattern. No row loses its last
   copy, unless a hairline has those same pixels. Finding the hairlines and overlaps is only tested.
 - **A repair's files.** One picture is made from the kept rows of each remaining slice, in order, and
-  all are saved before the list is printed. That they read back with the same grays is only tested.
-  So are their names, the list's wording and figures, and the check that follows it.
+  all are saved before the list is printed. Given the slices that were read, the pictures and the list
+  are the same whether or not the folder was there. That they read back with the same grays is only
+  tested. So are their names, the list's wording and figures, and the check that follows it.
 - **What a repair touches.** Without `--repair`, or if a slice or folder was refused, nothing is
-  written. Files are saved and removed only after the repair has itself made their folder.
-  unfinished.pgm is saved before any slice, and stays until they're all saved or all removed. That
-  an existing folder is never taken for a new one is only tested. So is that the check refuses what's
-  left, after a simulated kill, power cut or disk failure, and that one of two racing repairs is refused.
+  written. No file is written unless every slice's name was found free. A repair replaces no file,
+  and removes only files that it has itself created, and the folder only if it made it. The empty
+  file comes before any slice, and stays until they're all saved, or all that were begun are removed.
+  That the check refuses what's left, after a simulated kill, power cut or disk failure, is only
+  tested. So is that a file or a link is never taken for the folder, and that one of two racing
+  repairs is refused.
 
 ### Checked on every run
 
