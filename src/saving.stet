@@ -100,6 +100,14 @@ fn fill(folder: Path, marker: Str, pictures: [Picture]) {
   claim before remove_file(place, name) { create_file(place, name) returned _ }
   claim before unmark(place, name) { name == marker and create_file(place, name) returned _ }
 
+  // All that's written is a picture, to the file of its name. So the marker stays empty.
+  claim before io.File.add(target, contents) {
+    any create_file(_, name) returned file {
+      file.name == target.name
+        and any picture in pictures { picture.name == name and picture.contents == contents }
+    }
+  }
+
   // The marker comes before any slice, and stays until they're all saved or all removed.
   claim before io.sync(_) { create_file(folder, marker) returned _ }
   claim before create_file(_, name) { name == marker or io.sync(folder) returned _ }
