@@ -107,6 +107,7 @@
   the source slices if they lie in FOLDER itself. If that check can't be made, the list is still
   printed, the repaired slices stay, and the exit code is 2.
 - If FOLDER already has an unfinished.pgm, it stays, and a repair marks its own work with the first
-  free name of unfinished-2.pgm, unfinished-3.pgm and so on.
+  free name of unfinished-2.pgm, unfinished-3.pgm and so on. The same goes for unfinished.part, which
+  holds each slice until it's whole.
 - Repairs into one folder take turns to write, unless its disk has no locks.
 - A repair whose list can't be printed exits with 2, and leaves the whole repaired episode.

@@ -137,7 +137,7 @@ with 2 and writes nothing.
 Until every slice is saved, the folder also holds an empty file, unfinished.pgm, so the check refuses
 it. If that name is taken, it's unfinished-2.pgm, and so on. If a write fails, the repair removes what
 it wrote, as far as it can, and exits with 2. If it's stopped partway, remove the numbered slices
-that it wrote, and then that empty file, before you try again.
+that it wrote and its draft, unfinished.part, and then that empty file, before you try again.
 
 ## What's proved and what's tested
 
@@ -192,7 +192,7 @@ that it wrote, and then that empty file, before you try again.
 - **What a repair touches.** Without `--repair`, or if a slice or folder was refused, nothing is
   written. No file is written unless every slice's name was found free. A repair replaces no file,
   and removes only files that it has itself created, and the folder only if it made it. The empty
-  file comes before any slice, and stays until they're all saved, or all that were begun are removed.
+  file comes before any slice, and stays until they're all saved, or all that it added are removed.
   That the check refuses what's left, after a simulated kill, power cut or disk failure, is only
   tested. So is that a file or a link is never taken for the folder, and that one of two racing
   repairs is refused.

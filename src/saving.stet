@@ -58,96 +58,96 @@ fn make_if_missing(folder: Path) -> Bool {
 
 fn add_episode(folder: Path, pictures: [Picture]) {
   _lock = wait_for_turn(folder)
-  for picture in pictures {
-    if has_name(folder, picture.name) { fail io.error("{folder}/{picture.name}", :exists) }
+  if first_taken(folder, pictures) is some(name) { fail io.error("{folder}/{name}", :exists) }
+
+  fill(folder, free_name(folder, ".pgm"), pictures)
+}
+
+fn first_taken(folder: Path, pictures: [Picture]) -> Text? {
+  claim if succeeds and result is none {
+    every picture in pictures { has_name(folder, picture.name) returned false }
   }
 
-  fill(folder, free_marker(folder), pictures)
+  for picture in pictures {
+    if has_name(folder, picture.name) { return picture.name }
+  }
+
+  none
 }
 
 // This keeps a repair that loses a race from leaving its marker in the way of the winner's check.
-// No file's safety rests on it, so a disk that has no locks goes without.
+// Nothing that was there is at risk without it, so a disk that has no locks can still be used.
 fn wait_for_turn(folder: Path) -> io.Lock? {
   claim never uses files except [io.lock]
 
   io.lock("{folder}/") catch io.Error { reason: :unsupported, .. } { return none }
 }
 
-// The usual name may be the editor's own file, or the marker of a repair that was stopped.
-fn free_marker(folder: Path) -> Text {
-  var marker = "unfinished.pgm", number = 1
-  while has_name(folder, marker) {
+// The usual name may be the editor's own file, or left by a repair that was stopped.
+fn free_name(folder: Path, ending: Str) -> Text {
+  var name = "unfinished{ending}", number = 1
+  while has_name(folder, name) {
     number += 1
-    marker = "unfinished-{number}.pgm"
+    name = "unfinished-{number}{ending}"
   }
 
-  marker
+  name
 }
 
 fn has_name(folder: Path, name: Str) -> Bool { io.exists("{folder}/{name}") }
 
 fn fill(folder: Path, marker: Str, pictures: [Picture]) {
-  // It writes and removes only files that it has itself created in the folder.
-  claim never uses files except [
-    create_file,
-    io.File.add,
-    io.File.sync,
-    io.sync,
-    remove_file,
-    unmark,
-  ]
+  // It only adds files to the folder, and removes none but those.
+  claim never uses files except [files.read, create_file, io.sync, add_file, remove_file, unmark]
+  claim before add_file(place, _, _) { place == folder }
   claim before create_file(place, _) { place == folder }
-  claim before remove_file(place, name) { create_file(place, name) returned _ }
+  claim before remove_file(place, name) { add_file(place, name) returned _ }
   claim before unmark(place, name) { name == marker and create_file(place, name) returned _ }
 
-  // All that's written is a picture, to the file of its name. So the marker stays empty.
-  claim before io.File.add(target, contents) {
-    any create_file(_, name) returned file {
-      file.name == target.name
-        and any picture in pictures { picture.name == name and picture.contents == contents }
-    }
+  // The marker comes before any slice, and stays until they're all saved or all removed.
+  claim before add_file(_, _, _) {
+    create_file(folder, marker) returned _ and io.sync(folder) returned _ and unmark never called
   }
 
-  // The marker comes before any slice, and stays until they're all saved or all removed.
-  claim before io.sync(_) { create_file(folder, marker) returned _ }
-  claim before create_file(_, name) { name == marker or io.sync(folder) returned _ }
-  claim before create_file(_, _) { unmark never called }
   claim before remove_file(_, name) {
     any picture in pictures { name == picture.name }
   }
 
   claim before unmark(_, _) {
-    (is_saved(folder, pictures) and remove_file never called)
-      or every create_file(_, name) returned _ {
-        name == marker or remove_file(folder, name) returned _
-      }
+    (is_saved(folder, pictures) and remove_file never called) or is_removed(folder, pictures)
   }
 
   claim if succeeds {
     is_saved(folder, pictures) and unmark(folder, marker) returned _ and discard never called
   }
 
+  draft = free_name(folder, ".part")
   _ = create_file(folder, marker)
-  var created = List<Text>()
+  var added = List<Text>()
   {
     io.sync(folder)  // A power cut mustn't keep a slice and lose the marker.
     for picture in pictures {
-      invariant every name in created {
-        create_file(folder, name) returned _ and any each in pictures { each.name == name }
+      invariant every name in added {
+        add_file(folder, name) returned _ and any each in pictures { each.name == name }
       }
 
-      invariant every create_file(_, name) returned _ { name == marker or created.has(name) }
+      invariant every add_file(_, name, _) returned _ { added.has(name) }
+      invariant add_file never failed
 
-      file = create_file(folder, picture.name)
-      created.push(picture.name)
-      file.add(picture.contents)
-      file.sync()
+      add_file(folder, picture.name, picture.contents, draft)
+      added.push(picture.name)
     }
 
-    io.sync(folder)
+    io.sync(folder)  // Nor may it lose a slice once the marker has gone.
   } catch e {
-    // The first failure is the one to report. Whatever can't be removed stays marked.
-    discard(folder, marker, created) catch _ {}
+    // The first failure is the one to report. Whatever can't be removed stays marked, and so does a
+    // file that a failed rename may have left, unless it's known to be someone else's.
+    {
+      discard(folder, added)
+      is_clear = first_taken(folder, pictures) is none and not has_name(folder, draft)
+      if is_clear or e.reason is :exists { unmark(folder, marker) }
+    } catch _ {}
+
     fail e
   }
 
@@ -155,32 +155,78 @@ fn fill(folder: Path, marker: Str, pictures: [Picture]) {
 }
 
 spec fn is_saved(folder: Path, pictures: [Picture]) -> Bool {
-  are_names_synced = after create_file(_, _) returned _ { io.sync(folder) returned _ }
-  are_names_synced and io.File.add.calls.size == pictures.size and every picture in pictures {
-    any create_file(place, name) returned file {
-      place == folder
-        and name == picture.name
-        and any io.File.add(target, contents) returned _ {
-          target.name == file.name and contents == picture.contents
-        }
-        and any io.File.sync(target) returned _ { target.name == file.name }
-    }
-  }
+  (every picture in pictures { add_file(folder, picture.name, picture.contents) returned _ })
+    and after add_file(_, _, _) returned _ { io.sync(folder) returned _ }
 }
 
-fn discard(folder: Path, marker: Str, created: [Text]) {
-  for at, name in created {
-    invariant every removed in created[..at] { remove_file(folder, removed) returned _ }
+spec fn is_removed(folder: Path, pictures: [Picture]) -> Bool {
+  (every add_file(_, name, _) returned _ { remove_file(folder, name) returned _ })
+    and every add_file(_, _, _) failed failure {
+      failure.reason is :exists
+        or every picture in pictures { has_name(folder, picture.name) returned false }
+    }
+}
+
+fn discard(folder: Path, added: [Text]) {
+  for at, name in added {
+    invariant every removed in added[..at] { remove_file(folder, removed) returned _ }
 
     remove_file(folder, name)
   }
-
-  unmark(folder, marker)
 }
+
+// The file appears whole or not at all. `io.save_new` would do that too, but it may remove a hidden
+// draft that was there before.
+fn add_file(folder: Path, name: Str, contents: [u8], draft: Str) {
+  // It can't replace a file, and it moves or removes only its own draft.
+  claim never uses files except [
+    files.read,
+    create_file,
+    io.File.add,
+    io.File.sync,
+    io.File.close,
+    rename_draft,
+    remove_draft,
+  ]
+  claim before rename_draft(place, own, to) { to == name and create_file(place, own) returned _ }
+  claim before remove_draft(place, own) { create_file(place, own) returned _ }
+  claim before create_file(place, _) { place == folder }
+
+  // The draft gets its name only once the contents are on the disk.
+  claim before rename_draft(_, _, _) {
+    io.File.add(_, contents) returned _
+      and after io.File.add(_, _) returned _ { io.File.sync returned _ }
+  }
+
+  claim if succeeds { rename_draft(folder, draft, name) returned _ }
+
+  file = create_file(folder, draft)
+  {
+    write_and_close(file, contents)
+    rename_draft(folder, draft, name)
+  } catch e {
+    remove_draft(folder, draft) catch _ {}
+    fail io.error("{folder}/{name}", e.reason)
+  }
+}
+
+fn write_and_close(take file: io.File, contents: [u8]) {
+  file.add(contents)
+  file.sync()
+  file.close()
+}
+
+fn rename_draft(folder: Path, draft: Str, name: Str) {
+  claim never uses files except [io.rename_new]
+
+  io.rename_new("{folder}/{draft}", "{folder}/{name}", durable: false)
+}
+
+fn remove_draft(folder: Path, draft: Str) { io.remove("{folder}/{draft}") }
 
 fn unmark(folder: Path, marker: Str) { io.remove("{folder}/{marker}") }
 
-// Unlike a save, this has created nothing if it fails, so a repair knows which files are its own.
+// This has created nothing if it fails, so a repair knows which files are its own.
 fn create_file(folder: Path, name: Str) -> io.File {
   // It can't open or replace a file that's already there.
   claim never uses files except [io.create_new]

@@ -69,9 +69,10 @@ test "a disk that has no locks, or no links, can be saved to" {
   expect is_whole()
 }
 
-test "files that are named like the marker stay as they were" {
+test "files that are named like the marker or the draft stay as they were" {
   Fs.files["out/unfinished.pgm"] = "P5 2 1 255\nxy"
   Fs.files["out/unfinished-2.pgm"] = []
+  Fs.files["out/unfinished.part"] = "mine"
   var expected = copy Fs.files
   for picture in episode { expected["out/{picture.name}"] = picture.contents }
   save_episode("out", episode)
@@ -98,11 +99,14 @@ test "a full disk leaves nothing" {
   expect io.list_names(".") == []
 }
 
-test "a power cut leaves no hidden file, so all that's left can be seen and removed" {
+test "a power cut leaves no hidden file, and no part of a slice under a slice's name" {
   Disk.power_loss_after = each(0..most_changes)
   save_episode("out", episode) catch _ {}
   Disk.restart(each(0..10))
-  expect Fs.files.keys().all(path => path.starts_with("out/00") or path == "out/unfinished.pgm")
+  for path, contents in Fs.files {
+    name = path.trim_prefix("out/")
+    expect name is "unfinished.pgm" | "unfinished.part" or episode.has(Picture { name, contents })
+  }
 }
 
 // The faults below reach past the last change of a save and of its cleanup.
