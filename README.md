@@ -189,13 +189,13 @@ that it wrote and its draft, unfinished.part, and then that empty file, before y
   all are saved before the list is printed. Given the slices that were read, the pictures and the list
   are the same whether or not the folder was there. That they read back with the same grays is only
   tested. So are their names, the list's wording and figures, and the check that follows it.
-- **What a repair touches.** Without `--repair`, or if a slice or folder was refused, nothing is
-  written. No file is written unless every slice's name was found free. A repair replaces no file,
-  and removes only files that it has itself created, and the folder only if it made it. The empty
-  file comes before any slice, and stays until they're all saved, or all that it added are removed.
-  That the check refuses what's left, after a simulated kill, power cut or disk failure, is only
-  tested. So is that a file or a link is never taken for the folder, and that one of two racing
-  repairs is refused.
+- **What a repair touches.** Without `--repair`, or if a source slice or folder was refused, nothing
+  is written. No file is written unless every slice's name was found free. A repair replaces no file,
+  and removes only files that it has itself created, and the folder only if it made it. The empty file
+  comes before any slice, and stays until they're all saved, or all that it added are removed. That
+  the check refuses what's left, after a simulated kill, power cut or disk failure, is only tested. So
+  is that a file or a link is never taken for the folder, and that one of two racing repairs is
+  refused.
 
 ### Checked on every run
 
