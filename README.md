@@ -141,65 +141,69 @@ that it wrote and its draft, unfinished.part, and then that empty file, before y
 
 ## What's proved and what's tested
 
-### Proved
+The proofs are about the slices as they were read, and the faults as they were found. It's only tested
+that the command passes on your options, reads every slice that you name in your order, and finds the
+real faults and no others.
 
-- **Overlaps.** An overlap's count is exact: leaving out any hairline, that many rows are identical,
-  and no longer run is. They're never all blank. Telling an overlap from a pattern is only tested.
-- **Positions.** The printed y of a join or a repeated slice is where it is in the tall picture. An
-  overlap's two ranges both hold the repeated rows, and a hairline's range holds the rows that were
-  taken for one. A break's columns and a shift's size are only tested.
-- **Blank space.** A join that a blank row touches is never a break. Unless artwork is repeated
-  across it, a blank band of five or more rows, or a whole blank slice, scores nothing. A band of 1
-  to 4 rows scores nothing too, or else is left out whole, as a hairline or part of one, and the
-  artwork behind it is scored. A break scores nothing either, so nothing is gained by hiding one
-  behind blank space. Repeated artwork scores nothing if it begins and ends in blank space. The
-  proof stops at the rows that touch the join. That a gutter a little further off changes no score
-  is only tested, and a band of 1 to 4 rows there does count toward the ordinary change. Telling a
-  thin gutter from a hairline is only tested.
-- **Thin lines.** If a join would be a break without the 1 to 4 blank rows that touch it, it's suspect
-  and the episode doesn't pass, unless a line like them is drawn nearby, or they take up a whole
-  slice. A reported thin line has the size and range of the whole blank band, and a break behind it.
-  That a line nearby does excuse it is only tested, as is finding the break itself.
-- **What the advice rests on.** It comes from the score of each pair of these slices, judged as a
-  join would be, and from the counting order of their printed names. A join with a thin line scores
-  nothing, like any blank one. How well a score reflects the artwork is only tested.
-- **Better fits.** None that's listed is already a join of the upload, and its two slices fit each
-  other clearly better than either fits any other on that side. That none is left off the list is
-  only tested, and the fit that closes a loop of good joins is left off.
+Each join gets a score from 0 to 100 for how well the artwork goes on across it. An order's score is
+the sum for its joins, and "clearly" means by 15 or more. How well a score reflects the artwork is only
+tested.
+
+### Proved of a check
+
+- **Refusals.** There's no report if a file couldn't be read or was refused, or if an unconverted slice
+  was found in a folder. Telling an unconverted slice by its name is only tested.
+- **Files.** A PGM picture gets the size that was read from its header, and a P5 file has just that many
+  pixels. Reading the numbers, and noticing that a P2 or text file was cut short, are only tested.
+- **Overlaps.** The count is exact: leaving out any hairline, that many rows are identical, and no
+  longer run is. They're never all blank.
+- **Positions.** The printed y of a join, an overlap, a hairline or a repeated slice is where it is in
+  the tall picture. A break's columns and a shift's size are only tested.
+- **Blank space.** A join that a blank row touches is never a break. Like a break, it scores nothing,
+  with two exceptions. If the blank rows are taken for a hairline, the artwork behind them is scored.
+  And an overlap can score, unless it both begins and ends in blank space. That a gutter near a join,
+  but not touching it, changes no score is only tested. A band of 1 to 4 blank rows there can change one.
+- **Thin lines.** If 1 to 4 blank rows at a join hide a break, the episode doesn't pass, unless a line
+  like them is drawn nearby, or they take up a whole slice. A reported thin line is the whole blank
+  band, and has a break behind it. That a line nearby does excuse it is only tested.
+- **Advice.** Moves, the likely order and better fits depend only on the upload's order, the scores and
+  the counting order of the printed names.
+- **Better fits.** The two slices of a listed fit aren't already joined that way, and fit each other
+  clearly better than either fits any other on that side. That the list is complete is only tested, and
+  it leaves off a fit that would close a loop.
 - **Counting order.** It has each name once. Where two names first differ in the value of a number,
   the lower comes first, and equal names stay as uploaded. The order of other text is only tested.
-- **Names.** A suggested order scores clearly higher than the names' counting order, unless the names'
-  order is that same order or the upload. Names never cause a move. The order that the artwork alone
-  gives is still suggested if it scores clearly higher than theirs, or if theirs is that same order
-  or the upload.
+- **Names.** Names never cause a move. They block an order just when their counting order differs from
+  both that order and the upload, and doesn't score clearly lower than that order.
 - **The report.** It has every overlap, hairline, thin line, repeated slice, move, order and better
-  fit that was found, under the right names. Its summary, its other lines and their order are only
-  tested. Two slices whose names print alike can't be told apart in it.
-- **Files.** There's no report if a file couldn't be read or was refused. A PGM picture gets the size
-  that was read from its header, and a P5 file has just that many pixels. Reading the header and the
-  values, and noticing a cut in a P2 or text file, are only tested, on files cut at every byte.
-- **Folders.** There's no report if an unconverted slice was found in any folder that was named.
-  Telling one by its name, or from a subfolder, is only tested.
-- **A repair's order.** It has each slice once. It's the likely order, or the given one if there's none
-  or it's to be kept. Unless it's to be kept, there's no repair while a better fit is unsettled.
-- **Trimming.** A row goes just if it's in a hairline that was found at one of its slice's joins, or in
-  the lower copy of an overlap that's neither blank at both ends nor a pattern. No row loses its last
-  copy, unless a hairline has those same pixels. Finding the hairlines and overlaps is only tested.
-- **A repair's files.** One picture is made from the kept rows of each remaining slice, in order, and
-  all are saved before the list is printed. Given the slices that were read, the pictures and the list
-  are the same whether or not the folder was there. That they read back with the same grays is only
-  tested. So are their names, the list's wording and figures, and the check that follows it.
-- **What a repair touches.** Without `--repair`, or if a source slice or folder was refused, nothing
-  is written. No file is written unless every slice's name was found free. A repair replaces no file,
-  and removes only files that it has itself created, and the folder only if it made it. The empty file
-  comes before any slice, and stays until they're all saved, or all that it added are removed. That
-  the check refuses what's left, after a simulated kill, power cut or disk failure, is only tested. So
-  is that a file or a link is never taken for the folder, and that one of two racing repairs is
-  refused.
+  fit that was found, under the right names, though two names may print alike. Its summary, its layout
+  and its lines on breaks, shifts and widths are only tested.
+
+### Proved of a repair
+
+- **Order.** It has each slice once. It's the likely order, or the given one if there's none or you ask
+  to keep it. Unless you ask that, there's no repair while a better fit is unsettled.
+- **Trimming.** A repair removes just the rows that were taken for a hairline, and the lower copy of each
+  overlap that's neither blank at both ends nor a pattern. **That doesn't prove that no artwork is
+  lost.** A drawn line at a cut can be taken for a hairline, and rows that only happen to match for an
+  overlap, so look over the cuts. REVIEWS.md has examples.
+- **The new slices.** One picture is made from the kept rows of each remaining slice, in order, and all
+  are saved before the list is printed. The pictures and the list are the same whether or not the folder
+  was there. That they read back with the same grays is only tested. So are their names, the list's
+  wording and figures, and the check that follows.
+- **When it writes.** Nothing is written without `--repair`, or if a source slice or folder was refused.
+  No file is written unless every new slice's name was found free. It's only tested that a file or a
+  link is never taken for the folder, and that one of two racing repairs is refused.
+- **What it leaves alone.** A repair never replaces or removes what was there before. It's proved that
+  saving a slice can't replace a file, that a repair picks only its own files to remove, and that it
+  removes the folder only if it made it. That removing those files touches no others is only tested.
+- **If it stops partway.** The empty marker file comes before any slice, and stays until the new slices
+  are all saved or all removed. That the check refuses what's left, after a simulated kill, power cut or
+  disk failure, is only tested.
 
 ### Checked on every run
 
-The check is proved to enforce these rules, and an order that fails it isn't suggested. That the
+An order is suggested only if it passes these rules, and the code that applies them is proved. That the
 search finds an order which passes is only tested.
 
 - The order has each slice once, and its joins score higher than the upload's.
