@@ -83,3 +83,91 @@ These follow the written rules or a named gap, but could hurt a user. Each was s
 - **The check after a repair takes in all that's in FOLDER.** TICKET.md keeps a script and a thumbnail
   there, but a script.txt or a 12.png makes it exit with 2. An old 006.pgm becomes part of the episode.
   `--repair ep ep` leaves every slice there twice, as 001.pgm, 1.txt, 002.pgm and so on.
+
+## 2027-01-08, at 6a58446
+
+A second look at the same code, where the first didn't look. Three more bugs, numbered on from those
+above. In the first two, a repair spoils a sound episode and exits with 0. The sources stay intact.
+
+### What was tried
+
+- 210 generated episodes, 800 px wide, in seven styles, such as soft-edged ink, shaded paint, dark
+  scenes, borderless panels and fades. Each was checked as drawn and after JPEG at quality 85: sound,
+  with a missing or stray slice, and with a shift, a white line or both at its cuts. None got a wrong move.
+- 240 sound episodes on a dotted background, or one that's graded from left to right.
+- 6,000 small random episodes, from 1 px wide or tall, and from 1 to 16 bits deep. None panicked. In the
+  4,245 whose order was settled, the repair's files, total and closing check all agreed with its list.
+- Names of inserted slices, odd characters in names, odd options, `..` in paths, links within a folder,
+  400 slices named one by one, an episode given twice, and a report saved among the slices.
+- 150 slices with a border on each, 20 of 800 x 20,000 px, and 60 of 2,400 x 3,840 px: under 5 s each.
+
+### Bugs
+
+The inputs use `rows`, `frame`, `mouth` and `white` from above.
+
+**4. Counting order puts 2.5 before 2, so a repair saves the panels in the wrong order.**
+
+    mkdir d; n=5
+    for name in 1 2 2.5 3 3-2; do
+      n=$((n + 1))
+      { rows 6 "$white"; rows $n "$frame"; rows 6 "$white"; } > d/$name.txt
+    done
+    seams --repair d-out d
+
+- Right: 1, 2, 2.5, 3, 3-2. README.md says that a folder is "taken in counting order", and these are
+  ordinary names for a slice that was added later. `ls -v` agrees. So does the project's own test that
+  "a name comes before a longer one that begins with it", whose names have no endings.
+- Seen: 1, 2.5, 2, 3-2, 3, saved as 001.pgm to 005.pgm "in the given order". The cuts are in gutters, so
+  it then says "No suspect joins", and exits with 0.
+- Likewise, "ep.txt" comes last, after "ep (2).txt" and "ep (3).txt". But 4b does follow 4.
+
+**5. A sound cut in a patterned background is called an overlap, and a repair removes those rows.**
+
+    mkdir e
+    odd='235 205 235 205 235 205 235 205 235 205 235 205'
+    even='205 235 205 235 205 235 205 235 205 235 205 235'
+    tile() { rows 5 "$odd"; rows 10 "$even"; rows 5 "$odd"; }
+    { tile; tile; tile; rows 40 "$frame"; tile; } > e/1.txt
+    { tile; tile | head -n 19; rows 40 "$mouth"; } > e/2.txt
+    seams e; seams --repair e-out e
+
+- Right: no overlap, and both slices written whole. The pattern stays in step for the gutter's 59 rows.
+  NOTES.md says that "regular patterns repeat across a correct cut too, so they alone are no overlap".
+- Seen: "overlap: 20 identical rows". The repair trims them, says "No suspect joins", and exits with 0.
+  With one more row of the pattern, the episode passes.
+- With gutters of 150 to 550 px and dots that repeat every 200 px, 27 of 60 sound episodes got such an
+  overlap. So did 12 of 60 with dots every 128 px, and 2 of 60 with dots every 32 px.
+
+**6. A sound cut between identical rows is a break, if a flat panel ends up to 7 rows away.** This is minor.
+
+    mkdir f
+    gray='255 99 99 99 99 99 99 99 99 99 99 255'
+    rows 40 "$gray" > f/1.txt
+    { rows 4 "$gray"; rows 40 "$white"; } > f/2.txt
+    seams f
+
+- Right: no suspect join, since nothing changes across it. The cut isn't along the panel's edge, and
+  NOTES.md compares squares only for rows "that are too busy to tell". With 0 or 8 rows for 4, it passes.
+- Seen: "break: at x=0-11", "the rows differ by 65.0 gray levels on average", and exit code 1.
+- It's rare: at most 2 of a style's 624 sound cuts.
+
+### For the owner to decide
+
+These follow the written rules or a named gap, but could hurt a user. Each was seen.
+
+- **On a patterned background, a repair can put the end of a sound episode first.** NOTES.md warns only
+  that the first slice may be said to fit after the last. But 4 of the 180 dotted episodes, all named
+  in the right order, got a likely order too. In one, the last 7 of 21 slices went to the top, and in
+  another the first went to the end. Both repairs exited with 0. Should such a gutter count as blank?
+- **A gutter that fades from top to bottom counts as blank**, though NOTES.md says that a graded one is
+  artwork. With 51 rows of a fade repeated, the gray jumps back 50 levels, and the exit code is 0.
+- **JPEG hides white lines.** On ink, a white hairline that was compressed with its slice passed at 56
+  of 464 cuts, against 12 without JPEG. At 170 more it was flagged, but not as a 1 px hairline. The
+  specks beside a panel's border can also pass for a line "drawn nearby". So a white line hid 13 of 707
+  missing strips, with exit code 0, against none of 711 without JPEG.
+- **A slice in any other format is passed over in silence**, such as 3.webp, 3.ppm or 3.pnm between
+  2.txt and 4.txt. Only PNG and JPEG names count as unconverted.
+- **A shift's size can be off by up to 3 px**, though it's printed as if exact. On shaded paint, that
+  happened to 13 of 443 shifts of 10 px, and to 16 of 440 after JPEG. A sound cut between two rows
+  of a checkerboard's squares is called a shift too.
+- **`seams ep > ep/report.txt` exits with 2**, since the report is taken for a slice with no pixels.
