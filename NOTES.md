@@ -1,12 +1,7 @@
 # Notes
 
 ## Open questions
-- **What if FOLDER already has a 001.pgm, or another name that the repair needs?** The ticket says to
-  write the slices there, but rule 14 says to replace nothing. So the repair is refused, as in
-  "ep12/001.pgm: already exists", even if an earlier repair wrote that very file.
-- **Should `--repair ep12 ep12/raw` work if raw is a link that leads out of ep12?** Taken as no, since
-  the program would need leave to read any file. It's refused with "access is denied", though
-  `seams ep12/raw` works. Name the place that the link leads to instead.
+None.
 
 ## Rules that must always hold
 1. Blank space between panels is never evidence for or against an order.
@@ -101,6 +96,10 @@
 - The total of trimmed rows has no commas, like an overlap's count.
 - A repair uses a folder that's at FOLDER, and makes one if nothing is. A file or a link there is
   refused, even a link that leads to a folder or nowhere, and even with a final slash.
+- A repair that needs a taken name is refused, as in "ep12/001.pgm: already exists", even if an earlier
+  repair wrote that very file.
+- `--repair ep12 ep12/raw` is refused with "access is denied" if raw is a link that leads out of ep12,
+  though `seams ep12/raw` works. Name the place that the link leads to instead.
 - A repair doesn't make the folders above FOLDER. If one is missing, that's a failure to write.
 - A repair that fails removes FOLDER only if it made it.
 - The check after a repair takes in every slice in FOLDER, even an old 007.pgm after six new slices, or
