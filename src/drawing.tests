@@ -38,6 +38,11 @@ pub fn flat(shade: u8, height: Size) -> List<Row> {
   List.filled(height, List.filled(width, u16(shade) * level))
 }
 
+// The two upright sides of an empty panel.
+pub fn bare_frame(height: Size) -> List<Row> {
+  List.filled(height, List.filled_by(width, x => u16(if x is 4 | 91 { 0 } else { white })))
+}
+
 // A background of slanted stripes, which repeats every 12 rows.
 pub fn hatched(height: Size) -> List<Row> {
   List.filled_by(height, y => {

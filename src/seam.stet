@@ -24,6 +24,16 @@ pub spec fn touches_blank_space(upper: [Row], lower: [Row]) -> Bool {
     or every y in 0..min(depth, lower.size) { is_one_shade(lower[y]) }
 }
 
+// The row is blank, or else stands out from both of the others in at least half of its columns.
+spec fn cuts_across(row: [Gray], above: [Gray], below: [Gray]) -> Bool {
+  standing_out = range_list(0, row.size).count(x => {
+    (x < above.size and (Int(row[x]) - Int(above[x])).abs() > 8 * 257)
+      and (x < below.size and (Int(row[x]) - Int(below[x])).abs() > 8 * 257)
+  })
+
+  is_one_shade(row) or 2 * standing_out >= row.size
+}
+
 pub fn examine(upper: [Row], lower: [Row]) -> Seam {
   require upper.size > 0, lower.size > 0
   claim result.hairline.above < upper.size and result.hairline.below < lower.size
@@ -53,6 +63,12 @@ pub fn examine(upper: [Row], lower: [Row]) -> Seam {
   // So however thin a band is, a join only scores or breaks where artwork meets artwork.
   claim if result.fit is :continues(_) | :shifted(_, _) | :broken(_) {
     not is_one_shade(top[top.size - 1]) and not is_one_shade(bottom[0])
+  }
+
+  // No row of a hairline is a short stroke of the artwork.
+  claim every row in upper[top.size..] { cuts_across(row, top[top.size - 1], bottom[0]) }
+  claim every row in lower[..result.hairline.below] {
+    cuts_across(row, top[top.size - 1], bottom[0])
   }
 
   as_given = Seam { hairline: Hairline {}, fit: compare(upper, lower) }

@@ -1,5 +1,5 @@
 import random
-import ./drawing { artwork, flat, hatched, slid }
+import ./drawing { artwork, bare_frame, flat, hatched, slid, width }
 import ./grid { Grid }
 
 fn slices_of(pictures: [List<Row>]) -> List<Slice> {
@@ -92,4 +92,25 @@ test "a page comes back exactly, however its cuts overlap or are lined" (seed: u
   }
 
   expect trimmed(pictures).flat_map(rows => rows) == page
+}
+
+type Thickness = Int where 1 <= it <= 4
+
+test "a stroke at a cut is removed just if it spans half of the width" (
+  thickness: Thickness,
+  seed: u16,
+) {
+  var rng = random.new(seed)
+  frame = bare_frame(12)
+  for length in [rng.between(1, 46), 47, 48, rng.between(49, 86)] {
+    var stroke = bare_frame(thickness)
+    left = rng.between(5, 91 - length)
+    for edit row in stroke {
+      for x in left..left + length { row[x] = 0 }
+    }
+
+    cut = rng.between(0, thickness)
+    slices = [frame + stroke[..cut], stroke[cut..] + frame]
+    expect_trimmed(slices, if 2 * length < width { slices } else { [frame, frame] })
+  }
 }
