@@ -1,7 +1,8 @@
 # Notes
 
 ## Open questions
-None.
+- **Must a hairline differ from the rows above and below it in the same columns?** Taken as yes, which
+  keeps more artwork. A column counts toward the half only if it stands out from both.
 
 ## Rules that must always hold
 1. Blank space between panels is never evidence for or against an order.
@@ -25,6 +26,8 @@ None.
 14. A repair never changes, replaces or removes anything that was there before it.
 15. A repair that fails or is stopped partway never leaves part of an episode that the check would
     accept.
+16. A repair never removes, as a hairline, a row of artwork that stands out in under half of its
+    columns.
 
 ## Other rules that a user would notice
 - A slice is a PGM picture, or a text file with a row of numbers on each line. PNG and JPEG have to be

@@ -74,6 +74,10 @@ be made.
 | width | The two slices have different widths. |
 | repeated slice | Two slices, anywhere in the episode, have the same pixels. |
 
+Each row of a hairline is blank, or else differs by more than 8 gray levels, in at least half of its
+columns, from both the row above the line and the row below it. Any other line is artwork, such as a
+mouth. Its join is judged with those rows in, so it may be a break.
+
 A join that touches blank space says nothing about the order. A strip that's missing there is only
 found behind a thin line, and the report names the other such joins as not judged. The pixels can't
 tell a thin line from a sound cut at a very thin gutter, so those cuts are flagged too. A line isn't

@@ -116,12 +116,21 @@ test "most stray slices are put back, and none in a wrong place" {
 }
 
 test "a stray that lands against an empty frame isn't taken to be in place" {
-  (seed, height, from, to) = each((10, 110, 5, 8), (13, 170, 6, 22), (16, 350, 1, 8))
+  (seed, height, from, to) = each((10, 110, 5, 8), (16, 350, 1, 8))
   episode = sliced(comic(seed, 12, margin: 250).rows, height)
   var upload = copy episode
   upload.insert(to, upload.remove(from))
   advice = inspect(upload).advice
   expect advice.plan is none and not advice.unsettled.is_empty()
+}
+
+test "a narrow panel's border is no hairline that could tie a stray to it" {
+  episode = sliced(comic(13, 12, margin: 250).rows, 170)
+  var upload = copy episode
+  upload.insert(22, upload.remove(6))
+  found = inspect(upload)
+  expect found.joins[21].seam.hairline.rows() == 0
+  expect found.advice.plan is some(plan) and plan.order.map(slice => upload[slice]) == episode
 }
 
 test "a thin gutter between two frames can't bring slices together" {

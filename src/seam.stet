@@ -116,6 +116,7 @@ fn fit_across(upper: [Row], lower: [Row], hairline: Hairline) -> Fit? {
   }
 
   if not line.all(row => line.wipes_out(row) or line.tint(row) > shade_tolerance) { return none }
+  if not line.all(row => line.is_wide(row)) { return none }
 
   fit = compare(top, bottom)
   is_hairline = match fit {
@@ -241,6 +242,21 @@ fn Line.tint(self, row: [Gray]) -> Int {
 // A white line over sparse ink hardly changes the brightness, but it cuts every stroke.
 fn Line.wipes_out(self, row: [Gray]) -> Bool {
   is_blank(row) and differs_visibly(row, @above) and differs_visibly(row, @below)
+}
+
+// A row that stands out in under half of its columns has a drawn stroke in it, such as a mouth.
+fn Line.is_wide(self, row: [Gray]) -> Bool {
+  claim result == cuts_across(row, @above, @below)
+
+  if is_blank(row) { return true }
+
+  var standing_out = 0
+  for x in 0..row.size {
+    nearest = min(distance(row[x], @above[x]), distance(row[x], @below[x]))
+    if nearest > shade_tolerance { standing_out += 1 }
+  }
+
+  2 * standing_out >= row.size
 }
 
 fn Line.crosses_blank_space(self) -> Bool {

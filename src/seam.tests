@@ -1,5 +1,6 @@
-import ./drawing { artwork, dotted, flat, slid, width }
+import ./drawing { artwork, bare_frame, dotted, flat, slid, width }
 import ./grid { white }
+import ./rows { level }
 
 test "a hairline is measured on each side of the join" (seed: u16, shade: u8) {
   art = artwork(seed, 20)
@@ -12,6 +13,21 @@ test "a half-transparent edge row is a hairline" {
   var art = artwork(1, 20)
   for edit gray in art[9] { gray = gray / 2 + white / 2 }
   expect examine(art[..10], art[10..]).hairline == Hairline { above: 1 }
+}
+
+test "a column stands out only by more than 8 levels, and from both sides at once" {
+  // The line is black in 47 of the 96 columns, so column 60 decides.
+  (own, above, below, rows) =
+    each((246, 255, 255, 1), (247, 255, 255, 0), (246, 254, 255, 0), (246, 255, 254, 0))
+
+  var upper = bare_frame(10), line = bare_frame(1), lower = bare_frame(10)
+  for x in 5..52 { line[0][x] = 0 }
+  line[0][60] = u16(own * level)
+
+  // In columns 70 and 71, the line differs from just one side.
+  for edit row in upper { (row[60], row[70]) = (u16(above * level), 246 * level) }
+  for edit row in lower { (row[60], row[71]) = (u16(below * level), 246 * level) }
+  expect examine(upper + line, lower).hairline.rows() == rows
 }
 
 test "a line across blank space is a hairline" {
