@@ -48,24 +48,35 @@ fn without_endings(name: Str) -> Str {
   stem
 }
 
-// A name without its case, cut into numbers and the text between them.
+// A name in lower case, without all of its final endings.
+spec fn stem_of(name: [u8]) -> [u8] {
+  decreases name.size
+  claim result.size <= name.size
+
+  if name.ends_with(".jpeg") { return stem_of(name[..name.size - 5]) }
+  is_slice = name.ends_with(".pgm") or name.ends_with(".txt")
+  is_picture = name.ends_with(".png") or name.ends_with(".jpg")
+  if is_slice or is_picture { stem_of(name[..name.size - 4]) } else { name }
+}
+
+// A name without its case or its endings, cut into numbers and the text between them.
 spec fn runs_of(name: Str) -> [List<u8>] {
-  name.lower_ascii().bytes.chunks_by(byte => byte.is_digit())
+  stem_of(name.lower_ascii().bytes).chunks_by(byte => byte.is_digit())
 }
 
 spec fn is_number(run: [u8]) -> Bool {
   every byte in run { '0' <= byte <= '9' }
 }
 
-// The first difference between two names is in the value of a number, and `a` has the lower one.
-spec fn has_lower_number(a: [List<u8>], b: [List<u8>]) -> Bool {
-  if a.size == 0 or b.size == 0 { return false }
+// The first difference between two names is that `a` has a lower number, or that it ends first.
+spec fn counts_before(a: [List<u8>], b: [List<u8>]) -> Bool {
+  if a.size == 0 or b.size == 0 { return b.size > 0 }
   if not (is_number(a[0]) and is_number(b[0])) {
-    return a[0] == b[0] and has_lower_number(a[1..], b[1..])
+    return a[0] == b[0] and counts_before(a[1..], b[1..])
   }
 
   (own, other) = (value_of_digits(a[0], 10), value_of_digits(b[0], 10))
-  own < other or (own == other and has_lower_number(a[1..], b[1..]))
+  own < other or (own == other and counts_before(a[1..], b[1..]))
 }
 
 // The positions of the names, once they're sorted.
@@ -73,10 +84,10 @@ pub fn counting_order(names: [Text]) -> List<Size> {
   claim result.size == names.size
   claim every at in 0..names.size { result.count(each => each == at) == 1 }
 
-  // Numbers sort by value, so that 2.pgm comes before 10.pgm.
+  // Numbers sort by value, so that 2.pgm comes before 10.pgm. It comes before 2.5.pgm too.
   claim every later in 0..result.size {
     every earlier in 0..later {
-      not has_lower_number(runs_of(names[result[later]]), runs_of(names[result[earlier]]))
+      not counts_before(runs_of(names[result[later]]), runs_of(names[result[earlier]]))
     }
   }
 
@@ -91,10 +102,10 @@ pub fn counting_order(names: [Text]) -> List<Size> {
   keys = names.map(name => padded(name.lower_ascii(), longest))
   prove every a in 0..names.size {
     every b in 0..names.size {
-      if has_lower_number(runs_of(names[a]), runs_of(names[b])) { keys[a].less(keys[b]) }
+      if counts_before(runs_of(names[a]), runs_of(names[b])) { keys[a].less(keys[b]) }
     }
   } by {
-    lower_number_has_lower_key(runs_of(names[a]), runs_of(names[b]), longest)
+    earlier_name_has_lower_key(runs_of(names[a]), runs_of(names[b]), longest)
   }
 
   positions: List<Size> = List.filled_by(names.size, at => at)

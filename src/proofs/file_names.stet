@@ -9,12 +9,12 @@ spec fn padded_runs(runs: [List<u8>], digits: Int) -> [u8] {
   runs.flat_map(run => padded_run(run, digits))
 }
 
-proof fn lower_number_has_lower_key(a: [List<u8>], b: [List<u8>], digits: Int) {
+proof fn earlier_name_has_lower_key(a: [List<u8>], b: [List<u8>], digits: Int) {
   require (every run in a { run.size <= digits }), every run in b { run.size <= digits }
-  claim if has_lower_number(a, b) { padded_runs(a, digits).less(padded_runs(b, digits)) }
+  claim if counts_before(a, b) { padded_runs(a, digits).less(padded_runs(b, digits)) }
 
   if a.size > 0 and b.size > 0 {
-    lower_number_has_lower_key(a[1..], b[1..], digits)
+    earlier_name_has_lower_key(a[1..], b[1..], digits)
     (first_a, first_b) = (padded_run(a[0], digits), padded_run(b[0], digits))
     (key_a, key_b) = (padded_runs(a, digits), padded_runs(b, digits))
     prove key_a == first_a + padded_runs(a[1..], digits)
