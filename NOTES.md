@@ -84,8 +84,9 @@
 - An order fits clearly better than the names' if its joins, added up, score at least 15 more. Whole
   orders are weighed, so if the names' order wins back in one part what it loses in another, no move
   is suggested in either.
-- Counting order goes by the whole name as it's printed, folders included. Case and leading zeros
-  only break ties, and equal names stay as uploaded.
+- Counting order goes by the whole name as it's printed, folders included. Ties go first by the
+  endings, so 1.pgm comes before 01.txt, and then by case and leading zeros. Equal names stay as
+  uploaded.
 - In a folder, hidden files are passed over, and so are files with other endings, unless they're
   unconverted slices. A subfolder isn't one, whatever its name. A slice that's a link out of the folder
   is refused.

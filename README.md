@@ -13,6 +13,9 @@ Name the slices from top to bottom, or name a folder, whose .pgm and .txt files 
 counting order (2 before 10). A slice is a PGM picture (P2 or P5), or text with one row of gray
 values from 0 to 255 on each line. Convert PNG and JPEG files to PGM first.
 
+Counting order compares names without all their final .pgm, .txt, .png, .jpg and .jpeg endings, in any
+case. So a name comes before a longer one that begins with it, as 2.txt does before 2.5.txt.
+
 A folder with an unconverted slice is refused, and the first one in counting order is named. That's a
 visible .png, .jpg or .jpeg file whose name no slice in the folder has, though some slice's name
 differs from it only in the values of its numbers. Names are compared without their case, leading

@@ -39,9 +39,13 @@ fn page_of(name: Str) -> Page {
 }
 
 fn without_endings(name: Str) -> Str {
+  claim result.bytes == stem_of(name.bytes)
+
   endings = slice_endings + picture_endings
   var stem = name
   while endings.first_where(each => stem.ends_with(each)) is some(ending) {
+    invariant stem_of(stem.bytes) == stem_of(name.bytes)
+
     stem = stem.trim_suffix(ending)
   }
 
@@ -99,7 +103,7 @@ pub fn counting_order(names: [Text]) -> List<Size> {
   }
 
   longest = names.map(name => name.size).max() else return []
-  keys = names.map(name => padded(name.lower_ascii(), longest))
+  keys = names.map(name => padded(without_endings(name.lower_ascii()), longest))
   prove every a in 0..names.size {
     every b in 0..names.size {
       if counts_before(runs_of(names[a]), runs_of(names[b])) { keys[a].less(keys[b]) }
@@ -108,8 +112,10 @@ pub fn counting_order(names: [Text]) -> List<Size> {
     earlier_name_has_lower_key(runs_of(names[a]), runs_of(names[b]), longest)
   }
 
+  // The endings only break ties, and then so do case and leading zeros.
+  whole_keys = names.map(name => padded(name.lower_ascii(), longest))
   positions: List<Size> = List.filled_by(names.size, at => at)
-  positions.sorted_by(at => (keys[at][..], names[at][..]))
+  positions.sorted_by(at => (keys[at][..], whole_keys[at][..], names[at][..]))
 }
 
 // The names with one of these endings, in counting order. Hidden ones are left out, since archives

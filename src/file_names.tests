@@ -17,3 +17,8 @@ test "no endings, in any case, change the order of different names" (seed: u16) 
   rng.shuffle(edit upload)
   expect counting_order(upload).map(at => upload[at]) == names
 }
+
+test "ties go by the endings, and only then by case and leading zeros" {
+  names: List<Text> = ["p1", "p1.pgm", "p01.png.txt", "P1.txt", "p01.txt", "p1.TXT", "p1.txt"]
+  expect counting_order(names.reversed()) == [6, 5, 4, 3, 2, 1, 0]
+}

@@ -10,7 +10,7 @@ spec fn padded_runs(runs: [List<u8>], digits: Int) -> [u8] {
 }
 
 proof fn earlier_name_has_lower_key(a: [List<u8>], b: [List<u8>], digits: Int) {
-  require (every run in a { run.size <= digits }), every run in b { run.size <= digits }
+  require (every run in a { 0 < run.size <= digits }), every run in b { 0 < run.size <= digits }
   claim if counts_before(a, b) { padded_runs(a, digits).less(padded_runs(b, digits)) }
 
   if a.size > 0 and b.size > 0 {
