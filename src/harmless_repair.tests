@@ -1,6 +1,6 @@
 // These tests run the real main on episodes that a careless repair would spoil.
-import server/scenarios { write_file }
-import ./repair_command { expect_output, with_tool }
+import server/scenarios { run_command, write_file }
+import ./repair_command { expect_output, expect_refusal, with_tool, write_lines }
 
 const frame = "255 0 255 255 255 255 255 255 255 255 0 255\n"
 const white = "255 255 255 255 255 255 255 255 255 255 255 255\n"
@@ -62,5 +62,123 @@ test "a slice that was added later follows the one that it's named for" with sce
       8 slices, 116 px tall. No suspect joins.
       Not judged, at blank space: joins 1, 2, 3, 4, 5, 6, 7.
       """)
+  })
+}
+
+test "an episode that's numbered backwards is repaired only in the given order" with scenarios {
+  with_tool(() => {
+    write_lines(
+      "ep/1.txt",
+      """
+        197 131 126 81 107 193 199 38 49 103 69 167
+        190 125 119 86 103 186 203 45 43 99 63 171
+        183 119 112 91 99 179 207 52 37 95 57 175
+        176 113 105 96 95 172 211 59 31 91 51 179
+        169 107 98 101 91 165 215 66 25 87 45 183
+        162 101 91 106 87 158 219 73 31 83 39 187
+        155 95 84 111 83 151 223 80 37 79 33 191
+        148 89 77 116 79 144 223 87 43 75 27 195
+        255 255 255 255 255 255 255 255 255 255 255 255
+        255 255 255 255 255 255 255 255 255 255 255 255
+        255 255 255 255 255 255 255 255 255 255 255 255
+        255 255 255 255 255 255 255 255 255 255 255 255
+        255 255 255 255 255 255 255 255 255 255 255 255
+        """,
+    )
+    write_lines(
+      "ep/2.txt",
+      """
+        255 255 255 255 255 255 255 255 255 255 255 255
+        255 255 255 255 255 255 255 255 255 255 255 255
+        255 255 255 255 255 255 255 255 255 255 255 255
+        255 255 255 255 255 255 255 255 255 255 255 255
+        255 255 255 255 255 255 255 255 255 255 255 255
+        197 179 182 41 139 201 167 68 97 135 117 135
+        204 173 175 46 135 208 171 61 91 131 111 139
+        211 167 168 51 131 215 175 54 85 127 105 143
+        218 161 161 56 127 222 179 47 79 123 99 147
+        225 155 154 61 123 221 183 40 73 119 93 151
+        218 149 147 66 119 214 187 33 67 115 87 155
+        211 143 140 71 115 207 191 26 61 111 81 159
+        204 137 133 76 111 200 195 31 55 107 75 163
+        """,
+    )
+    write_lines(
+      "ep/3.txt",
+      """
+        213 46 170 145 31 101 174 102 167 130 94 131
+        208 53 166 138 27 97 180 95 174 134 90 138
+        203 60 162 131 27 93 186 88 181 138 86 145
+        198 67 158 124 31 89 192 81 188 142 82 152
+        193 74 154 117 35 85 198 74 195 146 78 159
+        188 81 150 110 39 81 204 67 202 150 74 166
+        183 88 146 103 43 77 210 60 209 154 70 173
+        178 95 142 96 47 73 216 53 216 158 66 180
+        255 255 255 255 255 255 255 255 255 255 255 255
+        255 255 255 255 255 255 255 255 255 255 255 255
+        255 255 255 255 255 255 255 255 255 255 255 255
+        255 255 255 255 255 255 255 255 255 255 255 255
+        255 255 255 255 255 255 255 255 255 255 255 255
+        """,
+    )
+    write_lines(
+      "ep/4.txt",
+      """
+        197 60 202 201 63 133 126 158 111 98 126 75
+        202 53 198 194 59 129 132 151 118 102 122 82
+        207 46 194 187 55 125 138 144 125 106 118 89
+        212 39 190 180 51 121 144 137 132 110 114 96
+        217 32 186 173 47 117 150 130 139 114 110 103
+        222 25 182 166 43 113 156 123 146 118 106 110
+        223 32 178 159 39 109 162 116 153 122 102 117
+        218 39 174 152 35 105 168 109 160 126 98 124
+        """,
+    )
+    write_lines(
+      "ep/5.txt",
+      """
+        255 255 255 255 255 255 255 255 255 255 255 255
+        255 255 255 255 255 255 255 255 255 255 255 255
+        255 255 255 255 255 255 255 255 255 255 255 255
+        255 255 255 255 255 255 255 255 255 255 255 255
+        255 255 255 255 255 255 255 255 255 255 255 255
+        157 116 216 193 95 165 78 214 55 66 158 31
+        162 109 220 200 91 161 84 207 62 70 154 26
+        167 102 224 207 87 157 90 200 69 74 150 33
+        172 95 222 214 83 153 96 193 76 78 146 40
+        177 88 218 221 79 149 102 186 83 82 142 47
+        182 81 214 222 75 145 108 179 90 86 138 54
+        187 74 210 215 71 141 114 172 97 90 134 61
+        192 67 206 208 67 137 120 165 104 94 130 68
+        """,
+    )
+
+    expect_output("ep", 1, """
+      5 slices, 60 px tall. 1 suspect join. Some slices fit better elsewhere.
+      Not judged, at blank space: joins 1, 3, 4.
+
+      Join 2 at y=26, between ep/2.txt and ep/3.txt
+        break: at x=1-11, so a strip may be missing or out of order
+          the rows differ by 55.2 gray levels on average, against 5.6 nearby
+
+      Better fits that don't settle an order
+        ep/1.txt fits just after ep/2.txt
+        ep/4.txt fits just after ep/5.txt
+        ep/3.txt fits just after ep/4.txt
+
+      The upload read backwards fits about as well or better
+        ep/5.txt
+        ep/4.txt
+        ep/3.txt
+        ep/2.txt
+        ep/1.txt
+      """)
+    expect_refusal(
+      "--repair out ep",
+      "the order isn't settled, so name the slices in order or add --keep-order",
+    )
+
+    kept = run_command("--repair out --keep-order ep")
+    expect kept.exit_code == 1 and kept.stdout.starts_with("Repaired into out, in the given order,")
   })
 }
