@@ -35,6 +35,17 @@ test "a well-numbered episode never gets a wrong order" (seed: u16, scramble: Sc
   }
 }
 
+test "an episode that's numbered backwards never gets a wrong order" (seed: u16) {
+  var rng = random.new(seed)
+  episode = numbered_episode(edit rng, rng.between(2, 14))
+
+  var upload = episode.reversed()
+  for at, slice in episode { upload[at].name = slice.name }
+  if inspect(upload).advice.plan is some(plan) {
+    expect plan.order.map(slice => upload[slice].grid) == episode.map(slice => slice.grid)
+  }
+}
+
 test "names are counted as they're printed" {
   // The control characters all print alike, so the numbers behind them decide.
   first = flat(255, 5) + artwork(1, 18) + flat(255, 5)

@@ -32,6 +32,13 @@ pub fn advise(evidence: Evidence, by_name: [Size]) -> Advice {
       or score(evidence, by_name) + margin <= score(evidence, plan.order)
   }
 
+  // It's also the upload read backwards, or clearly beats that.
+  spec last_to_first = Plan.as_uploaded(evidence.strengths.size).order.reversed()
+  claim if result.plan is some(plan) {
+    last_to_first == plan.order
+      or score(evidence, last_to_first) + margin <= score(evidence, plan.order)
+  }
+
   // Names never cause a move, or block an order that's their own or clearly beats it.
   claim result.plan is none or result.plan == advise_by_artwork(evidence).plan
   claim if advise_by_artwork(evidence).plan is some(plan) {
