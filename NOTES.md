@@ -28,6 +28,8 @@
     accept.
 16. A repair never removes, as a hairline, a row of artwork that stands out in under half of its
     columns.
+17. No order is suggested if the upload read backwards differs from it and fits about as well or
+    better.
 
 ## Other rules that a user would notice
 - A slice is a PGM picture, or a text file with a row of numbers on each line. PNG and JPEG have to be

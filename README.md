@@ -93,9 +93,12 @@ neighbors, and so can two lone strokes in the same columns. NOTES.md has the exa
 Before an order is suggested, it's weighed against the counting order of the slices' names, since
 `seams *.txt` lists them as 1, 10, 11, 2, 3. If the names' order differs from both that order and
 the upload, and fits about as well or better, there are no moves and no likely order. The report
-lists every better fit, and ends with the names' order. Where neither the artwork nor the names
-tell, whole panels can still come out in the wrong order, and a second check will pass them. That's
-rare for one stray slice, but not for several that strayed together, so look over a suggested order.
+lists every better fit, and ends with the names' order. If the names don't block the order, the upload
+read backwards is weighed in the same way, since an episode may be numbered from the bottom up.
+
+Where neither the artwork nor the names tell, whole panels can still come out in the wrong order, and a
+second check will pass them. That's rare for one stray slice, but not for several that strayed together,
+so look over a suggested order.
 
 ## Repairing an episode
 
@@ -182,6 +185,9 @@ tested.
   the lower comes first, and equal names stay as uploaded. The order of other text is only tested.
 - **Names.** Names never cause a move. They block an order just when their counting order differs from
   both that order and the upload, and doesn't score clearly lower than that order.
+- **The upload read backwards.** It never causes a move either. Where the names don't block an order, it
+  does so just when it differs from that order and doesn't score clearly lower. That a blocked order
+  always leaves a better fit unsettled, so that a repair is refused, is only tested.
 - **The report.** It has every overlap, hairline, thin line, repeated slice, move, order and better
   fit that was found, under the right names, though two names may print alike. Its summary, its layout
   and its lines on breaks, shifts and widths are only tested.

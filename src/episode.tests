@@ -58,7 +58,7 @@ test "names are counted as they're printed" {
     Slice { name: "\n3", grid: Grid { rows: first[17..] } },
   ]
 
-  expect inspect(upload).advice.rival == [0, 3, 4, 1, 2]
+  expect inspect(upload).advice.rival == :by_name([0, 3, 4, 1, 2])
 }
 
 // Cuts a sound episode at random. The names are all alike, so only the artwork can give an order.

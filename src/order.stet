@@ -2,7 +2,8 @@
 //
 // Nothing in the pixels says which chain comes before which, so chains stay as close as they can to
 // the upload. Where that leaves a choice, the slices are left alone. The same goes if their names
-// give another order that fits about as well, since the upload itself may be scrambled.
+// give another order that fits about as well, or the upload read backwards does, since the upload
+// itself may be scrambled.
 import ./evidence { Chain, Evidence, fit_best, is_well_linked, margin }
 import ./plan { Move, Plan, is_sound, score }
 
@@ -14,9 +15,12 @@ pub spec fn is_better_fit(evidence: Evidence, link: Link) -> Bool {
   link.lower != link.upper + 1 and fit_best(evidence, link.upper, link.lower)
 }
 
-// `unsettled` has the links that the plan leaves apart. `rival` is the names' counting order, if
-// that's why there's no plan.
-pub data Advice { plan: Plan?, unsettled: List<Link>, rival: List<Size>? = none }
+// An order that fits about as well as the one that would be suggested, or better.
+pub type Rival = by_name(List<Size>) | backwards(List<Size>)
+
+// `unsettled` has the links that the plan leaves apart. There's a `rival` if that's why there's no
+// plan.
+pub data Advice { plan: Plan?, unsettled: List<Link>, rival: Rival? = none }
 
 pub fn Advice.is_empty(self) -> Bool { @plan is none and @unsettled.is_empty() }
 
@@ -39,30 +43,42 @@ pub fn advise(evidence: Evidence, by_name: [Size]) -> Advice {
       or score(evidence, last_to_first) + margin <= score(evidence, plan.order)
   }
 
-  // Names never cause a move, or block an order that's their own or clearly beats it.
+  // Neither order ever causes a move, or blocks an order that's the same or clearly beats it.
   claim result.plan is none or result.plan == advise_by_artwork(evidence).plan
   claim if advise_by_artwork(evidence).plan is some(plan) {
-    is_unopposed = by_name == plan.order
+    names_allow = by_name == plan.order
       or by_name == range_list(0, evidence.strengths.size)
       or score(evidence, by_name) + margin <= score(evidence, plan.order)
-    if is_unopposed { result.plan == plan }
-  }
+    backwards_allows = last_to_first == plan.order
+      or score(evidence, last_to_first) + margin <= score(evidence, plan.order)
 
-  // The names' order is given exactly when it's why there's no plan.
-  claim if advise_by_artwork(evidence).plan is not none and result.plan is none {
-    result.rival is some(rival) and rival == by_name
+    // The order that blocks the plan is given. If both do, that's the names'.
+    if not names_allow {
+      result.rival is some(:by_name(order)) and order == by_name
+    } else if not backwards_allows {
+      result.rival is some(:backwards(order)) and order == last_to_first
+    } else {
+      result.plan == plan and result.rival is none
+    }
   } else {
     result.rival is none
   }
 
   advice = advise_by_artwork(evidence)
-  is_as_uploaded = by_name == Plan.as_uploaded(evidence.slice_count()).order
-  if advice.plan is some(plan) and not is_as_uploaded and plan.has_rival_in(evidence, by_name) {
+  if advice.plan is some(plan) and find_rival(evidence, plan, by_name) is some(rival) {
     unsettled = sections(evidence.chains()).flat_map(chains => links_apart(chains))
-    return Advice { plan: none, unsettled, rival: copy by_name }
+    return Advice { plan: none, unsettled, rival }
   }
 
   advice
+}
+
+fn find_rival(evidence: Evidence, plan: Plan, by_name: [Size]) -> Rival? {
+  upload = Plan.as_uploaded(evidence.slice_count()).order
+  if by_name != upload and plan.has_rival_in(evidence, by_name) { return :by_name(copy by_name) }
+
+  backwards = upload.reversed()
+  if plan.has_rival_in(evidence, backwards) { :backwards(backwards) } else { none }
 }
 
 fn advise_by_artwork(evidence: Evidence) -> Advice {

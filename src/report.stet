@@ -1,7 +1,7 @@
 // Puts the findings into words for the editor.
 import ./episode { Findings, Join, Slice }
 import ./fit { Fit }
-import ./order { Link }
+import ./order { Link, Rival }
 import ./plan { Move, Plan }
 import ./rows { level }
 import ./seam { ThinLine }
@@ -28,10 +28,14 @@ fn contents(names: [Text], findings: Findings) -> List<List<Text>> {
 
   claim findings.advice.unsettled.is_empty()
     or result.has(unsettled(names, findings.advice.unsettled))
-  claim if findings.advice.rival is some(order) { result.has(rival_order(names, order)) }
+  claim if findings.advice.rival is some(rival) { result.has(rival_order(names, rival)) }
 
   var paragraphs: List<List<Text>> = [summary(names, findings)]
   for at, join in findings.joins {
+    invariant every done in 0..at {
+      if findings.joins[done].is_suspect() { paragraphs.has(suspect_join(names, findings, done)) }
+    }
+
     if join.is_suspect() { paragraphs.push(suspect_join(names, findings, at)) }
   }
 
@@ -42,7 +46,7 @@ fn contents(names: [Text], findings: Findings) -> List<List<Text>> {
   }
 
   if not advice.unsettled.is_empty() { paragraphs.push(unsettled(names, advice.unsettled)) }
-  if advice.rival is some(order) { paragraphs.push(rival_order(names, order)) }
+  if advice.rival is some(rival) { paragraphs.push(rival_order(names, rival)) }
 
   paragraphs
 }
@@ -225,10 +229,17 @@ fn unsettled(names: [Text], links: [Link]) -> List<Text> {
   )
 }
 
-fn rival_order(names: [Text], order: [Size]) -> List<Text> {
-  claim result[1..] == order.map(slice => "  {names[slice]}")
+fn rival_order(names: [Text], rival: Rival) -> List<Text> {
+  claim match rival {
+    :by_name(order) | :backwards(order) => result[1..] == order.map(slice => "  {names[slice]}")
+  }
 
-  headed("The names' counting order fits about as well or better", order.map(slice => names[slice]))
+  (subject, slices) = match rival {
+    :by_name(order) => ("The names' counting order", order)
+    :backwards(order) => ("The upload read backwards", order)
+  }
+
+  headed("{subject} fits about as well or better", slices.map(slice => names[slice]))
 }
 
 fn headed(heading: Str, items: [Text]) -> List<Text> {
