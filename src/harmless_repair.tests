@@ -182,3 +182,60 @@ test "an episode that's numbered backwards is repaired only in the given order" 
     expect kept.exit_code == 1 and kept.stdout.starts_with("Repaired into out, in the given order,")
   })
 }
+
+test "a patterned gutter keeps its rows, and a real overlap still goes" with scenarios {
+  with_tool(() => {
+    odd = "235 205 235 205 235 205 235 205 235 205 235 205\n"
+    even = "205 235 205 235 205 235 205 235 205 235 205 235\n"
+    tile = odd.repeat(5) + even.repeat(10) + odd.repeat(5)
+    panel = """
+      104 128 103 159 36 134 67 145 122 192 135 219
+      100 124 109 164 41 141 71 151 128 188 139 212
+      96 120 115 169 46 148 75 157 134 184 143 205
+      92 116 121 174 51 155 79 163 140 180 147 198
+      88 112 127 179 56 162 83 169 146 176 151 191
+      84 108 133 184 61 169 87 175 152 172 155 184
+      80 104 139 189 66 176 91 181 158 168 159 177
+      76 100 145 194 71 183 95 187 164 164 163 170
+      72 96 151 199 76 190 99 193 170 160 167 163
+      68 92 157 204 81 197 103 199 176 156 171 156
+      64 88 163 209 86 204 107 205 182 152 175 149
+      60 84 169 214 91 211 111 211 188 148 179 142
+      """
+
+    write_file("ep/1.txt", frame.repeat(40) + tile)
+    write_lines("ep/2.txt", tile + tile.trim_suffix(odd) + panel)
+    write_lines(
+      "ep/3.txt",
+      """
+        68 92 157 204 81 197 103 199 176 156 171 156
+        64 88 163 209 86 204 107 205 182 152 175 149
+        60 84 169 214 91 211 111 211 188 148 179 142
+        56 80 175 219 96 218 115 217 194 144 183 135
+        52 76 181 224 101 225 119 223 200 140 187 128
+        48 72 187 221 106 218 123 221 206 136 191 121
+        44 68 193 216 111 211 127 215 212 132 195 114
+        40 64 199 211 116 204 131 209 218 128 199 107
+        36 60 205 206 121 197 135 203 224 124 203 100
+        32 56 211 201 126 190 139 197 220 120 207 93
+        28 52 217 196 131 183 143 191 214 116 211 86
+        26 48 223 191 136 176 147 185 208 112 215 79
+        30 44 221 186 141 169 151 179 202 108 219 72
+        34 40 215 181 146 162 155 173 196 104 223 65
+        38 36 209 176 151 155 159 167 190 100 223 58
+        """,
+    )
+
+    expect_output("--repair out ep", 1, """
+      Repaired into out, in the given order, with 3 rows trimmed
+        001.pgm is ep/1.txt, whole
+        002.pgm is ep/2.txt, whole
+        003.pgm is ep/3.txt, rows 3-14
+
+      3 slices, 123 px tall. 1 suspect join.
+
+      Join 1 at y=60, between out/001.pgm and out/002.pgm
+        overlap: 20 identical rows, at y=40-59 and again at y=60-79
+      """)
+  })
+}
