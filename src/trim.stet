@@ -1,7 +1,7 @@
 // Decides which rows of each slice a repair keeps.
 import ./episode { Slice }
 import ./grid { Row }
-import ./repeats { is_panel_or_pattern, may_be_meant }
+import ./repeats { is_panel_or_pattern, may_be_meant, repeats_beyond_its_copies }
 import ./seam { Hairline, Seam, examine }
 
 // A slice, by its position in the upload, keeps its rows `start..end`.
@@ -21,7 +21,12 @@ spec fn removes_from_lower(upper: [Row], lower: [Row], y: Int) -> Bool {
   y < top
     or (seam.fit is :overlap(count, _)
       and y < top + count
-      and not is_panel_or_pattern(lower[top..top + count]))
+      and not is_panel_or_pattern(lower[top..top + count])
+      and not repeats_beyond_its_copies(
+        upper[..upper.size - seam.hairline.above],
+        lower[top..],
+        count,
+      ))
 }
 
 pub fn trim(slices: [Slice], order: [Size]) -> List<Cut> {

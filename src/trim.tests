@@ -114,3 +114,28 @@ test "a stroke at a cut is removed just if it spans half of the width" (
     expect_trimmed(slices, if 2 * length < width { slices } else { [frame, frame] })
   }
 }
+
+type Period = Int where 2 <= it <= 20
+
+test "no sound cut loses a row of a pattern that comes more than twice" (
+  period: Period,
+  seed: u16,
+) {
+  var rng = random.new(seed)
+  tile = artwork(seed, period).flat_map(row => List.filled(rng.between(1, 3), row))
+  for size in [2 * tile.size + 1, rng.between(2 * tile.size + 1, 4 * tile.size)] {
+    page = artwork(-1, 8) + List.filled_by(size, y => tile[y % tile.size]) + artwork(-2, 8)
+    for cut in 1..page.size {
+      expect_trimmed([page[..cut], page[cut..]], [page[..cut], page[cut..]])
+    }
+  }
+}
+
+test "an overlap stays just if its repeat goes on, above or below, even behind a hairline" {
+  (before, after) = (each(0, 1), each(0, 1))
+  upper = artwork(1, each(0, 8)) + hatched(24)[12 - before..]
+  lower = hatched(12 + after) + artwork(2, each(0, 8))
+  (top, bottom) = (upper + flat(0, each(0, 1)), flat(0, each(0, 2)) + lower)
+  expect_overlap(top, bottom, 12)
+  expect_trimmed([top, bottom], [upper, if before + after > 0 { lower } else { lower[12..] }])
+}
