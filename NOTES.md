@@ -30,6 +30,7 @@
     columns.
 17. No order is suggested if the upload read backwards differs from it and fits about as well or
     better.
+18. A repair never trims an overlap whose repeat goes on beyond its two copies.
 
 ## Other rules that a user would notice
 - A slice is a PGM picture, or a text file with a row of numbers on each line. PNG and JPEG have to be

@@ -129,10 +129,13 @@ settle an order.
 
 Each join of that order is judged once, between its two whole slices. Any hairline is removed, and so
 is the lower slice's copy of any overlap. But an overlap may be meant, and is kept, if its first and
-last rows are both blank, or if it's one shorter run of rows at least twice over. A slice with no
-rows left is left out. Breaks, shifts, thin lines, widths and repeated slices that aren't neighbors
-all stay. The files are P5 pictures, with a maximum of 255 if that holds their grays exactly, and
-otherwise 65535.
+last rows are both blank, if it's one shorter run of rows at least twice over, or if the repeat goes on
+beyond its two copies. That is, the row just above the first copy is identical to the copy's last row,
+or the row just below the second copy is identical to its first.
+
+A slice with no rows left is left out. Breaks, shifts, thin lines, widths and repeated slices that
+aren't neighbors all stay. The files are P5 pictures, with a maximum of 255 if that holds their grays
+exactly, and otherwise 65535.
 
 The folder needn't be new or empty, and may be above the slices, as in `seams --repair ep12 ep12/raw`.
 If it's missing it's made, but the folder above it has to exist. The check that follows takes in every
@@ -197,9 +200,10 @@ tested.
 - **Order.** It has each slice once. It's the likely order, or the given one if there's none or you ask
   to keep it. Unless you ask that, there's no repair while a better fit is unsettled.
 - **Trimming.** A repair removes just the rows that were taken for a hairline, and the lower copy of each
-  overlap that's neither blank at both ends nor a pattern. **That doesn't prove that no artwork is
-  lost.** A drawn line at a cut can be taken for a hairline, and rows that only happen to match for an
-  overlap, so look over the cuts. REVIEWS.md has examples.
+  overlap that isn't blank at both ends, a pattern, or a repeat that goes on beyond its two copies. Each
+  row of a hairline is blank, or stands out from both sides in at least half of its columns. **That
+  doesn't prove that no artwork is lost.** A wide drawn line at a cut can be taken for a hairline, and
+  rows that only happen to match for an overlap, so look over the cuts.
 - **The new slices.** One picture is made from the kept rows of each remaining slice, in order, and all
   are saved before the list is printed. The pictures and the list are the same whether or not the folder
   was there. That they read back with the same grays is only tested. So are their names, the list's

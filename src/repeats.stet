@@ -37,18 +37,23 @@ pub spec fn is_panel_or_pattern(rows: [Row]) -> Bool {
     and ((is_one_shade(rows[0]) and is_one_shade(rows[rows.size - 1])) or repeats_a_run(rows))
 }
 
-// The row just above an overlap's first copy is its last row again, or the row just below its second
-// copy is its first.
+// The row just above an overlap's first copy is its last row again, or the row just below its
+// second copy is its first.
 pub spec fn repeats_beyond_its_copies(upper: [Row], lower: [Row], count: Int) -> Bool {
   (upper.get(upper.size - count - 1) is some(before) and lower.get(count - 1) == before)
     or (lower.get(count) is some(after) and lower.first() == after)
 }
 
 // Whether the artist may have drawn an overlap's rows twice, as a panel or as a pattern.
-pub fn may_be_meant(rows: [Row]) -> Bool {
-  claim result == is_panel_or_pattern(rows)
+pub fn may_be_meant(upper: [Row], lower: [Row], count: Size) -> Bool {
+  claim result
+    == (is_panel_or_pattern(lower[..count]) or repeats_beyond_its_copies(upper, lower, count))
 
-  (is_blank(rows[0]) and is_blank(rows[rows.size - 1])) or is_pattern(rows)
+  (first, last) = (lower[0], lower[count - 1])
+  (is_blank(first) and is_blank(last))
+    or is_pattern(lower[..count])
+    or (count < upper.size and upper[upper.size - count - 1] == last)
+    or (count < lower.size and lower[count] == first)
 }
 
 fn is_pattern(rows: [Row]) -> Bool {

@@ -112,7 +112,8 @@ fn loss_at(upper: [Row], lower: [Row]) -> Loss {
 
   Seam { hairline, fit } = examine(upper, lower)
   Hairline { above, below } = hairline
-  if fit is :overlap(count, _) and not may_be_meant(lower[below..][..count]) {
+  (top, bottom) = (upper[..upper.size - above], lower[below..])
+  if fit is :overlap(count, _) and not may_be_meant(top, bottom, count) {
     return Loss { above, below: below + count }
   }
 
