@@ -3,6 +3,7 @@ import server/scenarios { run_command, write_file }
 import ./repair_command { expect_output, expect_refusal, with_tool, write_lines }
 
 const frame = "255 0 255 255 255 255 255 255 255 255 0 255\n"
+const black = "0 0 0 0 0 0 0 0 0 0 0 0\n"
 const white = "255 255 255 255 255 255 255 255 255 255 255 255\n"
 
 test "a mouth at the end of a slice is kept" with scenarios {
@@ -236,6 +237,75 @@ test "a patterned gutter keeps its rows, and a real overlap still goes" with sce
 
       Join 1 at y=60, between out/001.pgm and out/002.pgm
         overlap: 20 identical rows, at y=40-59 and again at y=60-79
+      """)
+  })
+}
+
+test "only the hairline goes, though it looks like the panel's bottom border" with scenarios {
+  with_tool(() => {
+    write_file("ep/1.txt", frame.repeat(60) + black)
+    write_file("ep/2.txt", frame.repeat(50) + black.repeat(3) + white.repeat(20))
+    expect_output("--repair out ep", 0, """
+      Repaired into out, in the given order, with 1 row trimmed
+        001.pgm is ep/1.txt, rows 0-59
+        002.pgm is ep/2.txt, whole
+
+      2 slices, 133 px tall. No suspect joins.
+      """)
+  })
+}
+
+test "a line below the cut is a hairline too, unless artwork is repeated with it" with scenarios {
+  with_tool(() => {
+    write_file("ep/1.txt", white.repeat(5) + black.repeat(3) + frame.repeat(40))
+    write_lines(
+      "ep/2.txt",
+      black + frame.repeat(45) + """
+        105 70 173 194 27 70 146 179 191 215 30 106
+        109 77 178 200 33 66 150 184 198 219 25 99
+        113 84 183 206 39 62 154 189 205 223 30 92
+        117 91 188 212 45 58 158 194 212 223 35 85
+        121 98 193 218 51 54 162 199 219 219 40 78
+        125 105 198 224 57 50 166 204 224 215 45 71
+        129 112 203 220 63 46 170 209 217 211 50 64
+        133 119 208 214 69 42 174 214 210 207 55 57
+        137 126 213 208 75 38 178 219 203 203 60 50
+        141 133 218 202 81 34 182 224 196 199 65 43
+        145 140 223 196 87 30 186 221 189 195 70 36
+        149 147 222 190 93 26 190 216 182 191 75 29
+        0 0 0 0 0 0 0 0 0 0 0 0
+        """,
+    )
+    write_lines(
+      "ep/3.txt",
+      """
+        141 133 218 202 81 34 182 224 196 199 65 43
+        145 140 223 196 87 30 186 221 189 195 70 36
+        149 147 222 190 93 26 190 216 182 191 75 29
+        0 0 0 0 0 0 0 0 0 0 0 0
+        153 154 217 184 99 28 194 211 175 187 80 28
+        157 161 212 178 105 32 198 206 168 183 85 35
+        161 168 207 172 111 36 202 201 161 179 90 42
+        165 175 202 166 117 40 206 196 154 175 95 49
+        169 182 197 160 123 44 210 191 147 171 100 56
+        173 189 192 154 129 48 214 186 140 167 105 63
+        177 196 187 148 135 52 218 181 133 163 110 70
+        181 203 182 142 141 56 222 176 126 159 115 77
+        185 210 177 136 147 60 224 171 119 155 120 84
+        189 217 172 130 153 64 220 166 112 151 125 91
+        193 224 167 124 159 68 216 161 105 147 130 98
+        197 219 162 118 165 72 212 156 98 143 135 105
+        """,
+    )
+
+    expect_output("ep", 1, """
+      3 slices, 123 px tall. 2 suspect joins.
+
+      Join 1 at y=48, between ep/1.txt and ep/2.txt
+        hairline: 1 px at the top of ep/2.txt, at y=48
+
+      Join 2 at y=107, between ep/2.txt and ep/3.txt
+        overlap: 4 identical rows, at y=103-106 and again at y=107-110
       """)
   })
 }
