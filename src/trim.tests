@@ -1,6 +1,6 @@
 import random
 import ./drawing { artwork, bare_frame, flat, hatched, slid, width }
-import ./grid { Grid }
+import ./grid { Grid, white }
 
 fn slices_of(pictures: [List<Row>]) -> List<Slice> {
   pictures.map(rows => Slice { name: "slice", grid: Grid { rows } })
@@ -138,4 +138,25 @@ test "an overlap stays just if its repeat goes on, above or below, even behind a
   (top, bottom) = (upper + flat(0, each(0, 1)), flat(0, each(0, 2)) + lower)
   expect_overlap(top, bottom, 12)
   expect_trimmed([top, bottom], [upper, if before + after > 0 { lower } else { lower[12..] }])
+}
+
+// A border that's any nearer may be a line just like the hairline, drawn nearby.
+type Distance = Int where 32 <= it <= 80
+
+test "an empty panel comes back exactly, though a hairline looks just like its borders" (
+  distances: (Distance, Distance),
+  shade: u8,
+) {
+  // The line is blank, or only runs between the frame's sides.
+  inset: Row = List.filled_by(width, x => u16(if 4 <= x <= 91 { 0 } else { white }))
+  line = List.filled(4, each(flat(shade, 1)[0], inset))
+  for (up, down) in [distances, (distances.0, distances.0)] {
+    upper = artwork(1, 5) + line + bare_frame(up)
+    lower = bare_frame(down) + line + artwork(2, 5)
+    for above in 0..=4 {
+      for below in 0..=4 - above {
+        expect_trimmed([upper + line[..above], line[..below] + lower], [upper, lower])
+      }
+    }
+  }
 }
