@@ -3,6 +3,9 @@
 ## Open questions
 - **Must a hairline differ from the rows above and below it in the same columns?** Taken as yes, which
   keeps more artwork. A column counts toward the half only if it stands out from both.
+- **Is it a hairline if the identical rows are just a line, once on each side of the cut?** The rule for a
+  hairline alone speaks of a line and other rows. Taken as still an overlap, since it may be a drawn line
+  that was exported twice. A repair then removes one copy, and not both.
 
 ## Rules that must always hold
 1. Blank space between panels is never evidence for or against an order.
@@ -67,6 +70,8 @@
 - Blank space, upright lines and regular patterns repeat across a correct cut too, so they alone are
   no overlap. A pattern that's out of step is reported, with all its identical rows, though far fewer
   may be repeated or missing.
+- Identical rows that count as a hairline alone are no overlap, so a repair removes the line even if
+  their repeat goes on, or they're blank at both ends.
 - One repeated row isn't an overlap if other rows nearby are doubled too, even blank ones. Rows that
   were compressed separately may no longer be identical, and then show at most as a break.
 - A slice that's blank, or only the same rows twice or more, isn't reported as repeated.

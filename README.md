@@ -81,6 +81,10 @@ Each row of a hairline is blank, or else differs by more than 8 gray levels, in 
 columns, from both the row above the line and the row below it. Any other line is artwork, such as a
 mouth. Its join is judged with those rows in, so it may be a break.
 
+A line across a bare frame can match the panel's border, and then the rows between them match too. So
+where the identical rows are only a line at the cut and other rows that are all blank or all identical,
+and that line would otherwise be a hairline with no overlap behind it, it's a hairline alone.
+
 A join that touches blank space says nothing about the order. A strip that's missing there is only
 found behind a thin line, and the report names the other such joins as not judged. The pixels can't
 tell a thin line from a sound cut at a very thin gutter, so those cuts are flagged too. A line isn't
@@ -169,7 +173,8 @@ tested.
 - **Files.** A PGM picture gets the size that was read from its header, and a P5 file has just that many
   pixels. Reading the numbers, and noticing that a P2 or text file was cut short, are only tested.
 - **Overlaps.** The count is exact: leaving out any hairline, that many rows are identical, and no
-  longer run is. They're never all blank.
+  longer run is. They're never all blank. An overlap gives way to a hairline only if none is found behind
+  the line, and its other rows are all blank or all identical. That it then does is only tested.
 - **Positions.** The printed y of a join, an overlap, a hairline or a repeated slice is where it is in
   the tall picture. A break's columns and a shift's size are only tested.
 - **Blank space.** A join that a blank row touches is never a break. Like a break, it scores nothing,

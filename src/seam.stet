@@ -5,7 +5,7 @@ import ./fit { Fit, allowed_change, compare }
 import ./grid { Gray, Row }
 import ./overlap { is_exact_overlap }
 import ./rows {
-  brightness, distance, is_blank, is_one_shade, max_hairline_rows, ordinary_in_artwork,
+  are_blank, brightness, distance, is_blank, is_one_shade, max_hairline_rows, ordinary_in_artwork,
   shade_tolerance,
 }
 
@@ -71,9 +71,24 @@ pub fn examine(upper: [Row], lower: [Row]) -> Seam {
     cuts_across(row, top[top.size - 1], bottom[0])
   }
 
-  as_given = Seam { hairline: Hairline {}, fit: compare(upper, lower) }
-  if as_given.fit is :overlap(_, _) | :unequal_widths(_, _) { return as_given }
+  // An overlap gives way only to a hairline alone, and only if it has nothing else to show.
+  claim if compare(upper, lower) is :overlap(count, _) and result.hairline.rows() > 0 {
+    (start, end) = (result.hairline.below, count - result.hairline.above)
+    result.fit is not :overlap(_, _)
+      and start <= end
+      and ((every y in start..end { is_one_shade(lower[y]) })
+        or every y in start..end { lower[y] == lower[start] })
+  }
 
+  as_given = Seam { hairline: Hairline {}, fit: compare(upper, lower) }
+  if as_given.fit is :unequal_widths(_, _) { return as_given }
+
+  lined = find_hairline(upper, lower) else return as_given
+  if as_given.fit is :overlap(count, _) and not lined.explains(lower[..count]) { return as_given }
+  lined
+}
+
+fn find_hairline(upper: [Row], lower: [Row]) -> Seam? {
   for thickness in 1..=max_hairline_rows {
     for above in 0..=thickness {
       hairline = Hairline { above, below: thickness - above }
@@ -81,7 +96,15 @@ pub fn examine(upper: [Row], lower: [Row]) -> Seam {
     }
   }
 
-  as_given
+  none
+}
+
+// Whether the hairline is all that makes these rows end one slice and begin the next. A line across
+// a bare frame can match the panel's border, and then the rows between them match too.
+fn Seam.explains(self, repeated: [Row]) -> Bool {
+  if @fit is :overlap(_, _) { return false }
+  others = repeated.slice(@hairline.below, repeated.size - @hairline.above) else return false
+  are_blank(others) or others.all(row => row == others[0])
 }
 
 // A blank band of any thickness, shared between the slices in any way, is never a break. Unless

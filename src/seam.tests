@@ -47,6 +47,37 @@ test "an overlap is found behind a faint hairline, even if it scores nothing" {
     == Seam { hairline: Hairline { above: 1 }, fit: :overlap(4, 0) }
 }
 
+test "an overlap that ends in a line stays one, unless the line alone explains it" {
+  (line, frame, art) = (flat(0, 1), bare_frame(40), artwork(1, 9))
+  expect examine(art + frame + line, frame + line + art)
+    == Seam { hairline: Hairline { above: 1 }, fit: :continues(0) }
+
+  // Its other rows aren't quite identical.
+  var marked = copy frame
+  marked[each(0, 20, 39)][50] -= 1
+  expect_only_overlap(art + marked + line, marked + line + art, 41)
+
+  // Another line like it is drawn nearby, so it's no hairline.
+  expect_only_overlap(art + frame[..30] + line, frame[..30] + line + art, 31)
+
+  // There's an overlap behind the line too.
+  panel = frame + line + art + frame
+  expect_only_overlap(panel + line, panel + artwork(2, 9), 41)
+}
+
+test "a drawn line that's all of an overlap isn't a hairline on both sides of the cut" {
+  var art = artwork(1, 20)
+  for edit gray in art[9] { gray = gray / 2 + white / 2 }
+  expect_only_overlap(art[..10], art[9..], 1)
+}
+
+// The same goes for the picture upside down.
+fn expect_only_overlap(upper: [Row], lower: [Row], size: Size) {
+  for seam in [examine(upper, lower), examine(lower.reversed(), upper.reversed())] {
+    expect seam.hairline.rows() == 0 and seam.fit is :overlap(count, _) and count == size
+  }
+}
+
 test "a gutter, however thin, or a panel's own border is no hairline" {
   art = artwork(1, 20)
   blank = Seam { hairline: Hairline {}, fit: :blank }
