@@ -83,6 +83,13 @@ pub fn examine(upper: [Row], lower: [Row]) -> Seam {
   as_given = Seam { hairline: Hairline {}, fit: compare(upper, lower) }
   if as_given.fit is :unequal_widths(_, _) { return as_given }
 
+  // No line could explain most overlaps, so those are spared the search for one.
+  if as_given.fit is :overlap(count, _)
+      and lower.slice(max_hairline_rows, count - max_hairline_rows) is some(middle)
+      and not are_featureless(middle) {
+    return as_given
+  }
+
   lined = find_hairline(upper, lower) else return as_given
   if as_given.fit is :overlap(count, _) and not lined.explains(lower[..count]) { return as_given }
   lined
@@ -104,8 +111,10 @@ fn find_hairline(upper: [Row], lower: [Row]) -> Seam? {
 fn Seam.explains(self, repeated: [Row]) -> Bool {
   if @fit is :overlap(_, _) { return false }
   others = repeated.slice(@hairline.below, repeated.size - @hairline.above) else return false
-  are_blank(others) or others.all(row => row == others[0])
+  are_featureless(others)
 }
+
+fn are_featureless(rows: [Row]) -> Bool { are_blank(rows) or rows.all(row => row == rows[0]) }
 
 // A blank band of any thickness, shared between the slices in any way, is never a break. Unless
 // artwork is repeated, it scores nothing, or what the rows behind it score with all of it removed.
