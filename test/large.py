@@ -89,6 +89,17 @@ counted = "".join(f"  shell/{number}.pgm\n" for number in range(1, 101))
 assert report.endswith(f"counting order fits about as well or better\n{counted}"), report
 assert "Suggested moves" not in report and "Likely order" not in report, report
 
+# The same episode, numbered backwards.
+report = report_on("backwards", slices[::-1])
+last_to_first = "".join(f"  backwards/{number}.pgm\n" for number in range(100, 0, -1))
+assert report.endswith(f"read backwards fits about as well or better\n{last_to_first}"), report
+assert "Suggested moves" not in report and "Likely order" not in report, report
+
+# A hairline across a very long bare frame, whose bottom border looks just like it.
+frame, black = [b"\xff" * 30 + b"\0" + b"\xff" * 738 + b"\0" + b"\xff" * 30], [b"\0" * WIDTH]
+report = report_on("framed", [frame * 20000 + black, frame * 15000 + black * 3])
+assert report.endswith("hairline: 1 px at the bottom of framed/1.pgm, at y=20000\n"), report
+
 # Very long gutters are the worst case for finding an overlap.
 gutter = [b"\xff" * WIDTH] * 15000
 report = report_on("tall", [gutter + art[:50] + gutter, gutter[:9] + art[:50] + gutter * 2])
