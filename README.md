@@ -156,6 +156,26 @@ it. If that name is taken, it's unfinished-2.pgm, and so on. If a write fails, t
 it wrote, as far as it can, and exits with 2. If it's stopped partway, remove the numbered slices
 that it wrote and its draft, unfinished.part, and then that empty file, before you try again.
 
+### What the pixels can't settle
+
+A repair can still get these wrong, and the check that follows may pass them. So look over its list.
+
+- **A wide drawn line at a cut** is removed as a hairline if it's up to 4 px thick, and is blank or
+  stands out in half of the columns. A panel's border or a horizon can go that way. A real hairline
+  that's narrower, and isn't blank, is kept as artwork.
+- **A hairline can still pass for an overlap** with a border that looks just like it. That happens if
+  the border is a line drawn within 32 rows, or if the hairline lies in blank space and isn't blank
+  itself. The repair then keeps the upper line, and removes the rows from there through the lower one.
+- **Artwork that's drawn just twice**, with the cut between the two, loses one copy unless that overlap
+  may be meant. So does a patterned gutter of exactly two runs.
+- **A real overlap is kept if its repeat happens to go on**, as when it begins and ends in the same bare
+  frame. It's still reported, so trim it by hand.
+- **An episode that's numbered backwards** passes if all its cuts are in gutters. If it also has a stray
+  slice, it can still get a wrong order. And where the only artwork that crosses a cut is between two
+  swapped neighbors, the upload read backwards fits as well, so the order isn't settled.
+- **Names are all that orders slices that are cut in gutters.** A dot in a name isn't a decimal point, so
+  2.5 comes before 2.25.
+
 ## What's proved and what's tested
 
 The proofs are about the slices as they were read, and the faults as they were found. It's only tested
@@ -190,11 +210,13 @@ tested.
   clearly better than either fits any other on that side. That the list is complete is only tested, and
   it leaves off a fit that would close a loop.
 - **Counting order.** It has each name once. Where two names first differ in the value of a number,
-  the lower comes first, and equal names stay as uploaded. The order of other text is only tested.
+  the lower comes first. Leaving out their endings, a name that ends in a number comes before one that
+  goes on after that number, as 2 does before 2.5. Equal names stay as uploaded. The order of other
+  text, and of other ties, is only tested.
 - **Names.** Names never cause a move. They block an order just when their counting order differs from
   both that order and the upload, and doesn't score clearly lower than that order.
-- **The upload read backwards.** It never causes a move either. Where the names don't block an order, it
-  does so just when it differs from that order and doesn't score clearly lower. That a blocked order
+- **The upload read backwards.** Weighing it never causes a move. It blocks an order that the names
+  allow just when it differs from that order and doesn't score clearly lower. That a blocked order
   always leaves a better fit unsettled, so that a repair is refused, is only tested.
 - **The report.** It has every overlap, hairline, thin line, repeated slice, move, order and better
   fit that was found, under the right names, though two names may print alike. Its summary, its layout

@@ -1,5 +1,8 @@
 # Reviews
 
+Each review describes the commit that it names. Bugs 3 and 6 are still open. Bugs 1, 2, 4 and 5 have
+since been fixed, and so has the wrong order for an episode that's numbered backwards.
+
 ## 2027-01-08, at b3ac79f
 
 Three bugs. In the first two, a repair leaves out artwork and exits with 0. The sources stay intact.
