@@ -171,8 +171,8 @@ A repair can still get these wrong, and the check that follows may pass them. So
 - **A real overlap is kept if its repeat happens to go on**, as when it begins and ends in the same bare
   frame. It's still reported, so trim it by hand.
 - **An episode that's numbered backwards** passes if all its cuts are in gutters. If it also has a stray
-  slice, it can still get a wrong order. And where the only artwork that crosses a cut is between two
-  swapped neighbors, the upload read backwards fits as well, so the order isn't settled.
+  slice, it can still get a wrong order. And if two neighbors are swapped in a longer episode whose
+  other cuts are all in gutters, the upload read backwards fits as well, so the order isn't settled.
 - **Names are all that orders slices that are cut in gutters.** A dot in a name isn't a decimal point, so
   2.5 comes before 2.25.
 
