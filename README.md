@@ -164,8 +164,9 @@ A repair can still get these wrong, and the check that follows may pass them. So
   stands out in half of the columns. A panel's border or a horizon can go that way. A real hairline
   that's narrower, and isn't blank, is kept as artwork.
 - **A hairline can still pass for an overlap** with a border that looks just like it. That happens if
-  the border is a line drawn within 32 rows, or if the hairline lies in blank space and isn't blank
-  itself. The repair then keeps the upper line, and removes the rows from there through the lower one.
+  the border is a line drawn within 32 rows, if the hairline lies in blank space and isn't blank itself,
+  or if it crosses a bare frame whose rows average within a gray level of it. The repair then keeps the
+  upper line, and removes the rows from there through the lower one.
 - **Artwork that's drawn just twice**, with the cut between the two, loses one copy unless that overlap
   may be meant. So does a patterned gutter of exactly two runs.
 - **A real overlap is kept if its repeat happens to go on**, as when it begins and ends in the same bare
