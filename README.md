@@ -85,13 +85,15 @@ A line across a bare frame can match the panel's border, and then the rows betwe
 where the identical rows are only a line at the cut and other rows that are all blank or all identical,
 and that line would otherwise be a hairline with no overlap behind it, it's a hairline alone.
 
-A join that touches blank space says nothing about the order. A strip that's missing there is only
+A join that touches blank space says nothing about the order, even if it has a thin line. Artwork that
+stops dead there isn't suspect, since a panel may end at a cut. So a strip that's missing there is only
 found behind a thin line, and the report names the other such joins as not judged. The pixels can't
 tell a thin line from a sound cut at a very thin gutter, so those cuts are flagged too. A line isn't
 reported if one just like it is drawn nearby, as on ruled paper.
 
 Screentone, grain and very sparse line art can hide a break or a small shift, and a correct cut along
-a drawn edge can look like a break. Two patches of the same screentone can, rarely, pass for
+a drawn edge can look like a break. In pixel art that's enlarged 8 times, that can be every cut.
+Two patches of the same screentone can, rarely, pass for
 neighbors, and so can two lone strokes in the same columns. NOTES.md has the exact rules.
 
 Before an order is suggested, it's weighed against the counting order of the slices' names, since
@@ -102,7 +104,8 @@ read backwards is weighed in the same way, since an episode may be numbered from
 
 Where neither the artwork nor the names tell, whole panels can still come out in the wrong order, and a
 second check will pass them. That's rare for one stray slice, but not for several that strayed together,
-so look over a suggested order.
+so look over a suggested order. If two or three stray together, about 1 in 10 or 1 in 5 such episodes of
+generated line art gets a wrong order.
 
 ## Repairing an episode
 
