@@ -1,6 +1,7 @@
 // These tests run the real main with --repair, into a folder that the editor has already made.
 import server/scenarios { write_file }
-import ./repair_command { expect_output, expect_refusal, has_folder, with_tool, write_lines }
+import ./command/harness { expect_output, expect_refusal, has_folder, with_tool }
+import ./repair_command { write_lines }
 
 // Four slices of one picture, from top to bottom.
 const first = """

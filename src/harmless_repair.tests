@@ -1,6 +1,7 @@
 // These tests run the real main on episodes that a careless repair would spoil.
 import server/scenarios { run_command, write_file }
-import ./repair_command { expect_output, expect_refusal, with_tool, write_lines }
+import ./command/harness { expect_output, expect_refusal, with_tool }
+import ./repair_command { write_lines }
 
 const frame = "255 0 255 255 255 255 255 255 255 255 0 255\n"
 const black = "0 0 0 0 0 0 0 0 0 0 0 0\n"

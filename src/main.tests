@@ -1,31 +1,31 @@
 // These tests run the real main on a simulated machine.
 import random
-import server/scenarios { CommandResult, run_command, write_file }
+import server/scenarios { run_command, write_file }
+import ./command/harness { expect_output, expect_refusal, with_tool, write_slice }
 import ./drawing { artwork, dotted, flat, hatched, slid, striped_panel, width }
 import ./grid { Row, white }
 import ./rows { level }
 
-fn with_tool(scene: fn()) { scenarios.run(main, autostart: false, scene) }
-
-fn refusal(message: Str) -> CommandResult {
-  CommandResult { exit_code: 2, stderr: "seams: {message}\n" }
-}
-
 test "a slice that can't be read is refused" with scenarios {
   with_tool(() => {
     write_file("short", "P2 2 2 255 1 2 3")
-    expect run_command("short") == refusal("short: the file ends before its last pixel")
+    expect_refusal("short", "short: the file ends before its last pixel")
     write_file("whole", "1 2\n3 255\n")
     write_file("cut", "1 2\n3 25")
-    expect run_command("whole cut")
-      == refusal("cut: the last number may be cut short, so add a line break if the file is whole")
-    expect run_command("absent") == refusal("absent: no such file or folder")
+    expect_refusal(
+      "whole cut",
+      "cut: the last number may be cut short, so add a line break if the file is whole",
+    )
+    expect_refusal("absent", "absent: no such file or folder")
     expect run_command("").exit_code == 2
   })
 }
 
-fn write_slice(name: Str, rows: [Row]) {
-  write_file(name, rows.map(row => row.map(gray => "{gray / level}").join(" ")).join("\n"))
+test "text is read whatever its name, and needn't end in a line break" with scenarios {
+  with_tool(() => {
+    write_file("ep/1.pgm", "1 2\n3 255")
+    expect_output("ep", 0, "1 slice, 2 px tall. No suspect joins.")
+  })
 }
 
 // Checks the slices, as files named a, b, c and so on.
@@ -38,7 +38,7 @@ fn expect_report(slices: [List<Row>], exit_code: u8, expected: Str) {
 fn expect_named_report(names: Str, slices: [List<Row>], exit_code: u8, expected: Str) {
   with_tool(() => {
     for at, name in names.words().list() { write_slice(name, slices[at]) }
-    expect run_command(names) == CommandResult { exit_code, stdout: "{expected}\n" }
+    expect_output(names, exit_code, expected)
   })
 }
 
@@ -214,16 +214,15 @@ test "a panel that's drawn twice doesn't get a sound episode rearranged" with sc
 test "a folder's slices are taken in counting order" with scenarios {
   with_tool(() => {
     write_file("episode/cover.png", "")
-    expect run_command("episode") == refusal("episode: there are no .pgm or .txt slices")
+    expect_refusal("episode", "episode: there are no .pgm or .txt slices")
 
     art = artwork(1, 20)
     write_slice("episode/9.txt", art[..10])
     write_slice("episode/10.txt", art[10..])
-    expect run_command("episode")
-      == CommandResult { stdout: "2 slices, 20 px tall. No suspect joins.\n" }
+    expect_output("episode", 0, "2 slices, 20 px tall. No suspect joins.")
 
     write_file("episode/11.txt", "")
-    expect run_command("episode/") == refusal("episode/11.txt: there are no pixels")
+    expect_refusal("episode/", "episode/11.txt: there are no pixels")
   })
 }
 
@@ -324,9 +323,10 @@ test "the episode that a shell scrambles passes as a folder" with scenarios {
   with_tool(() => {
     slices = sorted_as_text()
     for at, number in [1, 10, 11, 2, 3] { write_slice("ep/{number}.txt", slices[at]) }
-    expect run_command("ep") == CommandResult {
-      stdout: "5 slices, 50 px tall. No suspect joins.\nNot judged, at blank space: join 3.\n",
-    }
+    expect_output("ep", 0, """
+      5 slices, 50 px tall. No suspect joins.
+      Not judged, at blank space: join 3.
+      """)
   })
 }
 
@@ -559,20 +559,15 @@ fn write_folder(first: Str, second: Str, others: [Str]) {
   for name in others { write_file("ep/{name}", "a picture\n") }
 }
 
-const gutter_passes = CommandResult {
-  stdout: "2 slices, 26 px tall. No suspect joins.\nNot judged, at blank space: join 1.\n",
-}
-
-fn unconverted(name: Str) -> CommandResult {
-  refusal("{name}: this looks like a slice, so convert it to PGM or move it out of the folder")
-}
+const gutter_passes = "2 slices, 26 px tall. No suspect joins.\nNot judged, at blank space: join 1."
+const unconverted = "this looks like a slice, so convert it to PGM or move it out of the folder"
 
 test "an unconverted slice is refused in a folder, but not beside named slices" with scenarios {
   with_tool(() => {
     write_folder("1.txt", "3.txt", ["2.png"])
-    expect run_command("ep/1.txt ep/3.txt") == gutter_passes
+    expect_output("ep/1.txt ep/3.txt", 0, gutter_passes)
     for operands in ["ep", "ep/", "ep/1.txt ep"] {
-      expect run_command(operands) == unconverted("ep/2.png")
+      expect_refusal(operands, "ep/2.png: {unconverted}")
     }
   })
 }
@@ -580,7 +575,7 @@ test "an unconverted slice is refused in a folder, but not beside named slices" 
 test "the first unconverted slice in counting order is named" with scenarios {
   with_tool(() => {
     write_folder("e7-08.png.txt", "e7-11.png.txt", ["E7-9.JPEG", "e7-10.jpg"])
-    expect run_command("ep") == unconverted("ep/E7-9.JPEG")
+    expect_refusal("ep", "ep/E7-9.JPEG: {unconverted}")
   })
 }
 
@@ -588,16 +583,16 @@ test "covers, and originals beside their conversions, are passed over" with scen
   with_tool(() => {
     others = ["P01.PNG", "p2.jpg", "cover.png", "thumb7.jpg", "._p3.png", "p4.psd"]
     write_folder("p1.txt", "p2.jpg.txt", others)
-    expect run_command("ep") == gutter_passes
+    expect_output("ep", 0, gutter_passes)
   })
 }
 
 test "a subfolder is no unconverted slice, and doesn't hide one" with scenarios {
   with_tool(() => {
     write_folder("1.txt", "4.txt", ["2.png/layers"])
-    expect run_command("ep") == gutter_passes
+    expect_output("ep", 0, gutter_passes)
     write_file("ep/3.png", "")
-    expect run_command("ep") == unconverted("ep/3.png")
+    expect_refusal("ep", "ep/3.png: {unconverted}")
   })
 }
 
@@ -640,10 +635,10 @@ test "a folder is refused just if a page in a series of slices is only a picture
       if has_slices { left_out += only_pictures }
     }
 
-    outcome = run_command("ep")
     if left_out.first() is some(name) {
-      expect outcome == unconverted("ep/{name}")
+      expect_refusal("ep", "ep/{name}: {unconverted}")
     } else {
+      outcome = run_command("ep")
       expect outcome.exit_code == 0 and outcome.stdout.starts_with("{slice_count} slices,")
     }
   })

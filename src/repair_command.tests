@@ -1,33 +1,14 @@
 // These tests run the real main with --repair, on a simulated machine.
 import random
 import server/scenarios { CommandResult, check_concurrent, main_host, run_command, write_file }
+import ./command/harness {
+  expect_kept, expect_output, expect_refusal, files, with_tool, write_slice,
+}
 import ./decode { decode }
 import ./drawing { artwork, flat, hatched }
-import ./encode { encode }
-import ./grid { Grid, Row }
-import ./main
-
-pub fn with_tool(scene: fn()) { scenarios.run(main.main, autostart: false, scene) }
+import ./grid { Row }
 
 pub fn write_lines(path: Str, lines: Str) { write_file(path, "{lines}\n") }
-
-fn files() -> Map<Text, List<u8>> { main_host().edit_disk(disk => copy disk.files) }
-
-pub fn has_folder(path: Str) -> Bool { main_host().edit_disk(disk => disk.is_folder(path)) }
-
-// The command also has to leave every file that was there as it was.
-pub fn expect_output(command: Str, exit_code: u8, expected: Str) {
-  before = files()
-  expect run_command(command) == CommandResult { exit_code, stdout: "{expected}\n" }
-  after = files()
-  for path, contents in before { expect after.get(path) == contents }
-}
-
-pub fn expect_refusal(command: Str, message: Str) {
-  before = (files(), has_folder("out"))
-  expect run_command(command) == CommandResult { exit_code: 2, stderr: "seams: {message}\n" }
-  expect (files(), has_folder("out")) == before
-}
 
 test "an episode is reordered and trimmed, once" with scenarios {
   with_tool(() => {
@@ -434,9 +415,7 @@ test "an unsettled order is refused, unless the given one is to be kept" with sc
 // Three slices, of which the last two are swapped and overlap.
 fn write_episode() {
   art = artwork(1, 30)
-  for at, rows in [art[..10], art[18..], art[10..20]] {
-    write_file("ep/{at + 1}.pgm", encode(Grid { rows }))
-  }
+  for at, rows in [art[..10], art[18..], art[10..20]] { write_slice("ep/{at + 1}.pgm", rows) }
 }
 
 const repaired = """
@@ -484,7 +463,7 @@ test "a repair into its own source folder keeps the sources, and the check takes
     report = run_command("ep").stdout
     expect outcome.exit_code == 1 and outcome.stdout.ends_with("rows 2-11\n\n{report}")
     expect report.starts_with("6 slices, 62 px tall.")
-    for path, contents in before { expect files().get(path) == contents }
+    expect_kept(before)
     expect_refusal("--repair ep --keep-order ep", "ep/001.pgm: already exists")
   })
 }
@@ -554,8 +533,7 @@ test "no kill, power cut or failing disk leaves a part that the check accepts" w
       expect checked == CommandResult { stdout: "3 slices, 30 px tall. No suspect joins.\n" }
     }
 
-    after = files()
-    for path, contents in before { expect after.get(path) == contents }
+    expect_kept(before)
   })
 }
 
@@ -589,7 +567,7 @@ test "the listed cuts give the files, and the check follows them" (seed: u16) wi
   with_tool(() => {
     var rng = random.new(seed), sources = Map<Text, List<Row>>()
     for at, rows in messy_episode(edit rng) { sources["ep/{at + 1}.pgm"] = rows }
-    for name, rows in sources { write_file(name, encode(Grid { rows })) }
+    for name, rows in sources { write_slice(name, rows) }
 
     is_settled = not run_command("ep").stdout.contains("don't settle an order")
     if not is_settled { expect run_command("--repair out ep").exit_code == 2 }
@@ -619,10 +597,8 @@ fn list_and_slices(seed: u16, others: [Text]) -> (Text, Map<Text, List<u8>>) {
   var list = "", written = Map<Text, List<u8>>()
   with_tool(() => {
     var rng = random.new(seed)
-    for at, rows in messy_episode(edit rng) { write_file("ep/{at + 1}.pgm", encode(Grid { rows })) }
-    for name in others {
-      write_file("out/{name}", encode(Grid { rows: artwork(1, 7) }))
-    }
+    for at, rows in messy_episode(edit rng) { write_slice("ep/{at + 1}.pgm", rows) }
+    for name in others { write_slice("out/{name}", artwork(1, 7)) }
 
     before = files()
     outcome = run_command("--repair out --keep-order ep")
