@@ -24,18 +24,8 @@ pub fn artwork(seed: Int, height: Size) -> List<Row> {
   rows
 }
 
-// A narrow panel between two gutters of 5 rows. Each column goes light and dark at its own speed.
-pub fn striped_panel(phases: [Int], speeds: [Int], height: Size) -> List<Row> {
-  gutter: List<Row> = List.filled(5, List.filled(phases.size, white))
-  art: List<Row> = List.filled_by(height, y => List.filled_by(phases.size, x => {
-    u16((30 + ((phases[x] + speeds[x] * y) % 360 - 180).abs()) * level)
-  }))
-
-  gutter + art + gutter
-}
-
-pub fn flat(shade: u8, height: Size) -> List<Row> {
-  List.filled(height, List.filled(width, u16(shade) * level))
+pub fn flat(shade: u8, height: Size, columns: Size = width) -> List<Row> {
+  List.filled(height, List.filled(columns, u16(shade) * level))
 }
 
 // The two upright sides of an empty panel.

@@ -2,9 +2,11 @@
 import random
 import server/scenarios { run_command, write_file }
 import ./command/harness { expect_output, expect_refusal, with_tool, write_slice }
-import ./drawing { artwork, dotted, flat, hatched, slid, striped_panel, width }
+import ./command/pictures {
+  blank, ending, gutter, morning, night, noon, opening, other_waves, tower, waves,
+}
+import ./drawing { artwork, dotted, flat, hatched, slid, width }
 import ./grid { Row, white }
-import ./rows { level }
 
 test "a slice that can't be read is refused" with scenarios {
   with_tool(() => {
@@ -194,10 +196,10 @@ test "a better fit is still named if it doesn't settle the order" with scenarios
 }
 
 test "a logo at both ends of a sound episode doesn't put its ending first" with scenarios {
-  (gutter, logo) = (flat(255, 8), artwork(9, 10))
-  first = gutter + logo + gutter + artwork(1, 20) + gutter
-  last = gutter + artwork(3, 20) + gutter + logo + gutter
-  expect_report([first[..36], first[36..], gutter + artwork(2, 20) + gutter, last], 0, """
+  (space, logo) = (flat(255, 8), artwork(9, 10))
+  first = space + logo + space + artwork(1, 20) + space
+  last = space + artwork(3, 20) + space + logo + space
+  expect_report([first[..36], first[36..], space + artwork(2, 20) + space, last], 0, """
     4 slices, 144 px tall. No suspect joins.
     Not judged, at blank space: joins 2, 3.
     """)
@@ -226,21 +228,15 @@ test "a folder's slices are taken in counting order" with scenarios {
   })
 }
 
-const opening = striped_panel(
-  [68, 291, 32, 130, 60, 253, 230, 241, 333, 194, 107, 48],
-  [7, 4, 7, 7, 4, 7, 6, 5, 4, 6, 4, 4],
-  18,
-)
-
-const ending = striped_panel(
-  [28, 46, 43, 184, 86, 342, 157, 128, 310, 108, 310, 18],
-  [5, 7, 7, 6, 7, 6, 4, 4, 6, 7, 6, 7],
-  12,
-)
-
 // Two panels, whose slices 1, 2, 3 and 10, 11 are in the order that a shell lists them.
 fn sorted_as_text() -> List<List<Row>> {
-  [opening[..11], ending[..11], ending[11..], opening[11..17], opening[17..]]
+  [
+    gutter + opening[..6],
+    gutter + ending[..6],
+    ending[6..] + gutter,
+    opening[6..12],
+    opening[12..] + gutter,
+  ]
 }
 
 test "the ending isn't put first when the names' order fits as well" with scenarios {
@@ -261,36 +257,18 @@ test "the ending isn't put first when the names' order fits as well" with scenar
 }
 
 test "names are counted inside a path, and suspect joins are still reported" with scenarios {
-  first = striped_panel(
-    [121, 303, 278, 66, 189, 309, 242, 320, 297, 33, 310, 6],
-    [7, 6, 5, 5, 7, 7, 7, 5, 5, 5, 7, 4],
-    36,
-  )
-
-  second = striped_panel(
-    [120, 155, 52, 202, 245, 79, 46, 34, 10, 205, 281, 148],
-    [4, 5, 6, 6, 5, 4, 6, 5, 4, 6, 6, 5],
-    12,
-  )
-
-  third = striped_panel(
-    [318, 130, 183, 353, 333, 271, 14, 238, 127, 332, 26, 80],
-    [4, 6, 7, 5, 7, 4, 5, 4, 5, 7, 6, 5],
-    12,
-  )
-
   names = [1, 10, 11, 2, 20, 21, 3, 4, 5, 6].map(number => "ep7/p{number}.txt")
   slices: List<List<Row>> = [
-    first[..11],
-    second[..11],
-    second[11..],
-    first[11..17],
-    third[..11],
-    third[11..17],
-    first[17..23],
-    first[23..29],
-    first[29..35],
-    first[35..],
+    gutter + morning[..6],
+    gutter + noon[..6],
+    noon[6..] + gutter,
+    morning[6..12],
+    gutter + night[..6],
+    night[6..12],
+    morning[12..18],
+    morning[18..24],
+    morning[24..30],
+    morning[30..] + gutter,
   ]
 
   expect_named_report(names.join(" "), slices, 1, """
@@ -330,19 +308,13 @@ test "the episode that a shell scrambles passes as a folder" with scenarios {
   })
 }
 
-const unbroken = striped_panel(
-  [293, 41, 248, 133, 18, 0, 74, 339, 300, 240, 191, 163],
-  [4, 6, 7, 5, 7, 4, 5, 6, 4, 7, 6, 4],
-  30,
-)
-
 test "an order that the names agree with is suggested" with scenarios {
   slices: List<List<Row>> = [
-    unbroken[..11],
-    unbroken[23..29],
-    unbroken[29..],
-    unbroken[11..17],
-    unbroken[17..23],
+    gutter + tower[..6],
+    tower[18..24],
+    tower[24..] + gutter,
+    tower[6..12],
+    tower[12..18],
   ]
   expect_named_report("1.txt 10.txt 11.txt 2.txt 3.txt", slices, 1, """
     5 slices, 40 px tall. 1 suspect join. Some slices fit better elsewhere.
@@ -366,11 +338,11 @@ test "an order that the names agree with is suggested" with scenarios {
 
 test "an order that fits clearly better than the names' is suggested" with scenarios {
   slices: List<List<Row>> = [
-    unbroken[..11],
-    unbroken[23..29],
-    unbroken[29..],
-    unbroken[17..23],
-    unbroken[11..17],
+    gutter + tower[..6],
+    tower[18..24],
+    tower[24..] + gutter,
+    tower[12..18],
+    tower[6..12],
   ]
   expect_named_report("1.txt 10.txt 11.txt 2.txt 3.txt", slices, 1, """
     5 slices, 40 px tall. 2 suspect joins. Some slices fit better elsewhere.
@@ -416,9 +388,9 @@ test "names that only repeat the upload's order don't hold up a move" with scena
 
 test "the names' order isn't given if no order would have been suggested" with scenarios {
   slices: List<List<Row>> = [
-    opening[..11],
-    ending[..11] + ending[17..],
-    opening[11..17] + opening[23..],
+    gutter + opening[..6],
+    gutter + ending[..6] + gutter,
+    opening[6..12] + gutter,
   ]
   expect_named_report("1.txt 10.txt 2.txt", slices, 1, """
     3 slices, 38 px tall. No suspect joins. Some slices fit better elsewhere.
@@ -429,70 +401,8 @@ test "the names' order isn't given if no order would have been suggested" with s
     """)
 }
 
-fn rows_of(text: Str) -> List<Row> {
-  text.lines()
-    .map(line => line.words().map(gray => u16((gray.to_int() else panic("no gray")) * level)))
-}
-
-const waves = rows_of("""
-  128 198 88 215 215 84 203 139 206 74 208 206
-  133 195 83 217 213 91 207 130 210 82 204 211
-  139 191 77 218 210 98 211 121 213 90 198 214
-  144 186 72 218 207 105 214 113 216 99 191 217
-  149 182 67 218 203 113 216 105 217 108 184 218
-  155 177 63 217 199 120 217 97 218 117 176 218
-  160 172 59 216 194 128 218 89 218 127 167 217
-  165 167 55 215 189 136 218 81 217 136 158 214
-  170 161 51 212 184 143 217 74 214 146 148 211
-  174 156 48 210 178 151 216 67 212 155 138 206
-  179 150 46 207 172 158 214 61 208 164 129 200
-  183 145 43 203 165 165 211 56 203 172 119 194
-  187 139 41 199 159 172 207 51 198 180 109 186
-  191 133 40 195 152 179 203 47 192 187 99 178
-  195 127 39 190 145 185 198 44 185 194 90 169
-  198 121 38 185 138 190 193 41 178 200 81 160
-  202 115 38 180 131 196 187 39 170 205 73 150
-  205 110 38 174 123 200 181 38 162 210 66 140
-  207 104 39 169 116 205 174 38 154 213 59 129
-  210 98 40 162 109 208 167 39 145 216 53 119
-  212 93 42 156 102 212 159 40 136 217 48 109
-  214 88 44 150 95 214 152 42 127 218 44 99
-  215 83 46 143 89 216 144 45 118 218 41 89
-  216 78 49 136 82 217 136 49 109 216 39 80
-  217 73 52 130 76 218 128 53 101 214 38 72
-  218 68 56 123 71 218 120 58 92 211 38 64
-  218 64 60 116 65 217 112 64 84 206 40 57
-  218 60 64 109 60 216 104 70 76 201 42 51
-  217 56 68 103 56 214 96 77 69 195 45 46
-  217 53 73 96 52 211 89 85 63 189 50 43
-  216 50 78 90 48 208 82 92 57 181 55 40
-  214 47 84 84 45 204 75 100 52 173 61 38
-  213 45 89 78 43 200 68 108 47 165 68 38
-  211 43 95 73 41 195 63 117 44 156 76 39
-  208 41 101 68 39 190 57 125 41 147 84 41
-  206 40 107 63 38 184 53 134 39 138 93 44
-  203 39 113 58 38 178 49 142 38 128 102 48
-  200 38 120 54 38 172 45 151 38 119 112 54
-  196 38 126 51 39 165 42 159 39 110 122 60
-  193 38 132 47 41 158 40 167 41 101 132 67
-  """)
-
-const other_waves = rows_of("""
-  151 56 184 40 76 91 53 215 90 42 205 154
-  146 60 189 42 83 84 58 217 99 40 210 164
-  141 64 194 44 89 77 63 218 107 39 213 173
-  135 68 198 46 95 71 69 218 116 38 216 182
-  130 73 202 50 102 65 76 217 125 38 218 190
-  125 77 205 53 109 60 83 216 134 40 218 197
-  119 82 208 57 116 55 90 214 143 42 217 203
-  114 88 211 61 124 51 97 211 152 46 216 208
-  """)
-
-// Blank rows as wide as the waves.
-fn band(shade: u8, height: Size) -> List<Row> { flat(shade, height).map(row => copy row[..12]) }
-
 test "a thin line doesn't hide a missing strip" with scenarios {
-  expect_named_report("1.txt 2.txt", [waves[..8] + band(255, 1), waves[24..32]], 1, """
+  expect_named_report("1.txt 2.txt", [waves[..8] + blank(255, 1), waves[24..32]], 1, """
     2 slices, 17 px tall. 1 suspect join.
 
     Join 1 at y=9, between 1.txt and 2.txt
@@ -502,9 +412,9 @@ test "a thin line doesn't hide a missing strip" with scenarios {
 
 test "a thin line has up to 4 rows, counting both sides of the join" with scenarios {
   slices = [
-    waves[..8] + band(0, 3),
-    band(0, 1) + waves[24..32] + band(255, 3),
-    band(255, 2) + other_waves,
+    waves[..8] + blank(0, 3),
+    blank(0, 1) + waves[24..32] + blank(255, 3),
+    blank(255, 2) + other_waves,
   ]
   expect_named_report("1.txt 2.txt 3.txt", slices, 1, """
     3 slices, 33 px tall. 1 suspect join.
@@ -516,7 +426,7 @@ test "a thin line has up to 4 rows, counting both sides of the join" with scenar
 }
 
 test "a thin line isn't suspect if one like it is drawn nearby" with scenarios {
-  ruled = waves[..4] + band(255, 1) + waves[5..16] + band(255, 1)
+  ruled = waves[..4] + blank(255, 1) + waves[5..16] + blank(255, 1)
   expect_named_report("1.txt 2.txt", [ruled, waves[32..]], 0, """
     2 slices, 25 px tall. No suspect joins.
     Not judged, at blank space: join 1.
@@ -524,7 +434,7 @@ test "a thin line isn't suspect if one like it is drawn nearby" with scenarios {
 }
 
 test "a line at the end of every slice excuses no other, and changes no move" with scenarios {
-  lined = [0, 16, 8, 24].map(top => waves[top..top + 8] + band(255, 1))
+  lined = [0, 16, 8, 24].map(top => waves[top..top + 8] + blank(255, 1))
   expect_named_report("1.txt 2.txt 3.txt 4.txt 5.txt", lined + [copy waves[32..]], 1, """
     5 slices, 44 px tall. 4 suspect joins. Some slices fit better elsewhere.
 
@@ -554,8 +464,8 @@ test "a line at the end of every slice excuses no other, and changes no move" wi
 
 // Writes two slices that were cut in a gutter, and some other files, into the folder ep.
 fn write_folder(first: Str, second: Str, others: [Str]) {
-  write_slice("ep/{first}", waves[..8] + band(255, 5))
-  write_slice("ep/{second}", band(255, 5) + waves[24..32])
+  write_slice("ep/{first}", waves[..8] + gutter)
+  write_slice("ep/{second}", gutter + waves[24..32])
   for name in others { write_file("ep/{name}", "a picture\n") }
 }
 
@@ -620,7 +530,7 @@ test "a folder is refused just if a page in a series of slices is only a picture
       for number in ["0", "2", "10", "20", "123456789012345678901"] {
         is_converted = rng.chance(0.3)
         if is_converted {
-          write_slice("ep/{spelled(edit rng, prefixes, number, [".txt", ".PGM"])}", band(255, 5))
+          write_slice("ep/{spelled(edit rng, prefixes, number, [".txt", ".PGM"])}", gutter)
           has_slices = true
           slice_count += 1
         }

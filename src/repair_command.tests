@@ -2,98 +2,26 @@
 import random
 import server/scenarios { CommandResult, check_concurrent, main_host, run_command, write_file }
 import ./command/harness {
-  expect_kept, expect_output, expect_refusal, files, with_tool, write_slice,
+  expect_kept, expect_output, expect_refusal, files, with_tool, write_episode, write_slice,
+}
+import ./command/pictures {
+  flashback, forest, ground, harbor, inked, logo, narrow_blank, narrow_gutter, river, sky, title,
 }
 import ./decode { decode }
 import ./drawing { artwork, flat, hatched }
 import ./grid { Row }
 
-pub fn write_lines(path: Str, lines: Str) { write_file(path, "{lines}\n") }
-
 test "an episode is reordered and trimmed, once" with scenarios {
   with_tool(() => {
-    write_lines(
-      "ep/1.txt",
-      """
-        201 53 35 225 132 159 52 38 183 147
-        208 48 37 225 141 170 55 42 191 137
-        214 44 40 223 150 180 58 47 198 126
-        218 40 43 221 159 189 61 53 205 116
-        222 38 48 218 168 198 65 61 210 106
-        224 36 53 213 176 206 68 70 215 96
-        225 35 59 208 184 212 72 79 219 87
-        225 35 67 202 191 217 76 90 222 78
-        """,
-    )
-    write_lines(
-      "ep/2.txt",
-      """
-        225 35 59 208 184 212 72 79 219 87
-        225 35 67 202 191 217 76 90 222 78
-        223 36 74 194 198 221 80 101 224 70
-        220 38 83 187 204 224 85 112 225 62
-        216 41 92 178 210 225 89 124 225 55
-        210 45 101 169 214 225 94 136 224 50
-        204 49 111 159 218 223 98 148 221 45
-        197 55 121 149 221 220 103 159 218 41
-        188 61 131 139 223 216 108 170 214 38
-        179 67 141 129 225 210 112 181 209 36
-        """,
-    )
-    write_lines(
-      "ep/3.txt",
-      """
-        94 137 208 57 203 132 151 225 143 60
-        84 146 213 51 197 121 156 224 133 67
-        74 155 217 46 190 109 161 222 123 75
-        66 164 221 42 183 98 166 219 113 84
-        58 173 223 38 175 87 170 214 104 93
-        51 181 225 36 167 77 174 207 94 102
-        46 188 225 35 158 68 179 200 85 112
-        41 195 224 35 149 60 183 191 77 123
-        38 202 222 36 140 53 187 182 69 133
-        """,
-    )
-    write_lines(
-      "ep/4.txt",
-      """
-        169 75 151 119 225 203 117 190 203 35
-        159 83 160 109 224 195 122 199 196 35
-        148 91 170 99 223 186 127 207 188 37
-        137 100 179 90 221 177 132 213 180 39
-        126 109 187 81 218 166 137 218 171 43
-        115 118 195 72 214 155 142 222 162 48
-        104 127 202 64 209 144 147 224 153 53
-        94 137 208 57 203 132 151 225 143 60
-        255 255 255 255 255 255 255 255 255 255
-        """,
-    )
-    write_lines(
-      "ep/5.txt",
-      """
-        36 208 220 38 131 46 191 171 61 143
-        35 213 216 42 122 42 194 160 55 153
-        36 217 211 46 112 38 198 149 49 163
-        37 220 205 51 103 36 201 137 44 172
-        40 223 199 57 95 35 204 125 41 181
-        45 224 191 64 86 36 207 114 38 190
-        50 225 183 72 78 38 210 102 36 197
-        57 225 175 81 71 41 213 91 35 204
-        """,
-    )
-    write_lines(
-      "want.txt",
-      """
-        223 36 74 194 198 221 80 101 224 70
-        220 38 83 187 204 224 85 112 225 62
-        216 41 92 178 210 225 89 124 225 55
-        210 45 101 169 214 225 94 136 224 50
-        204 49 111 159 218 223 98 148 221 45
-        197 55 121 149 221 220 103 159 218 41
-        188 61 131 139 223 216 108 170 214 38
-        179 67 141 129 225 210 112 181 209 36
-        """,
-    )
+    // Slices 3 and 4 are swapped, and rows 6, 7 and 23 come twice.
+    write_episode("ep", [
+      harbor[..8],
+      harbor[6..16],
+      harbor[23..32],
+      harbor[16..24] + narrow_blank(255, 1),
+      harbor[32..],
+    ])
+    write_slice("want.txt", harbor[8..16])
 
     expect_output("--repair out ep", 0, """
       Repaired into out, in the likely order, with 4 rows trimmed
@@ -151,75 +79,13 @@ test "an episode is reordered and trimmed, once" with scenarios {
 
 test "a slice that's uploaded twice is left out, and a break stays" with scenarios {
   with_tool(() => {
-    write_lines(
-      "ep/1.txt",
-      """
-        106 101 163 178 49 35 46 219 71 70
-        97 113 173 186 45 35 43 214 80 77
-        88 125 182 193 41 36 40 208 90 85
-        80 137 191 199 39 39 38 200 101 93
-        73 150 199 205 37 43 36 192 112 102
-        66 162 206 210 35 48 35 183 123 110
-        59 173 212 214 35 54 35 173 135 119
-        54 183 217 218 35 61 36 162 146 128
-        """,
-    )
-    write_lines(
-      "ep/2.txt",
-      """
-        48 193 221 221 36 70 37 151 158 137
-        44 202 223 223 38 79 39 139 168 146
-        41 209 225 225 41 89 42 128 179 155
-        38 215 225 225 44 99 45 116 188 164
-        36 220 224 225 48 110 49 105 197 172
-        35 223 222 223 53 121 54 94 205 180
-        35 225 218 221 58 133 59 83 211 187
-        36 225 213 219 64 144 65 73 216 194
-        """,
-    )
-    write_lines(
-      "ep/3.txt",
-      """
-        48 193 221 221 36 70 37 151 158 137
-        44 202 223 223 38 79 39 139 168 146
-        41 209 225 225 41 89 42 128 179 155
-        38 215 225 225 44 99 45 116 188 164
-        36 220 224 225 48 110 49 105 197 172
-        35 223 222 223 53 121 54 94 205 180
-        35 225 218 221 58 133 59 83 211 187
-        36 225 213 219 64 144 65 73 216 194
-        """,
-    )
-    write_lines(
-      "ep/4.txt",
-      """
-        0 0 0 0 0 0 0 0 0 0
-        35 223 222 223 53 121 54 94 205 180
-        35 225 218 221 58 133 59 83 211 187
-        36 225 213 219 64 144 65 73 216 194
-        38 223 208 215 70 155 71 64 221 200
-        40 220 201 211 77 166 78 57 223 206
-        44 215 193 206 85 176 85 50 225 211
-        48 209 185 200 92 186 92 44 225 216
-        53 202 175 194 100 195 100 40 223 219
-        58 193 166 187 108 202 108 37 221 222
-        65 183 155 180 117 209 116 35 217 224
-        72 173 145 172 125 215 124 35 211 225
-        """,
-    )
-    write_lines(
-      "ep/5.txt",
-      """
-        223 57 56 35 221 86 223 213 35 97
-        224 66 63 35 219 77 221 218 35 89
-        225 75 71 36 215 68 218 222 37 81
-        225 86 80 37 211 59 215 224 40 74
-        223 97 89 40 206 52 211 225 44 67
-        221 109 100 43 201 46 206 225 49 60
-        218 121 110 47 195 42 201 223 56 54
-        215 133 121 51 189 38 195 220 64 49
-        """,
-    )
+    write_episode("ep", [
+      forest[..8],
+      forest[8..16],
+      forest[8..16],
+      narrow_blank(0, 1) + forest[13..24],
+      forest[44..],
+    ])
 
     expect_output("--repair out ep", 1, """
       Repaired into out, in the given order, with 12 rows trimmed
@@ -240,82 +106,13 @@ test "a slice that's uploaded twice is left out, and a break stays" with scenari
 
 test "overlaps that may be meant are kept" with scenarios {
   with_tool(() => {
-    write_lines(
-      "ep/1.txt",
-      """
-        225 187 187 209 169 185 84 40 36 224
-        225 179 192 214 159 180 93 42 35 224
-        225 169 197 219 148 174 102 44 35 225
-        223 159 202 222 137 169 111 47 37 225
-        255 255 255 255 255 255 255 255 255 255
-        255 255 255 255 255 255 255 255 255 255
-        255 255 255 255 255 255 255 255 255 255
-        255 255 255 255 255 255 255 255 255 255
-        255 255 255 255 255 255 255 255 255 255
-        225 103 199 72 62 168 138 50 225 225
-        225 95 204 77 54 158 132 46 223 225
-        223 87 209 82 48 148 126 43 221 225
-        220 79 213 88 43 138 120 40 217 224
-        255 255 255 255 255 255 255 255 255 255
-        255 255 255 255 255 255 255 255 255 255
-        255 255 255 255 255 255 255 255 255 255
-        255 255 255 255 255 255 255 255 255 255
-        255 255 255 255 255 255 255 255 255 255
-        """,
-    )
-    write_lines(
-      "ep/2.txt",
-      """
-        255 255 255 255 255 255 255 255 255 255
-        255 255 255 255 255 255 255 255 255 255
-        255 255 255 255 255 255 255 255 255 255
-        255 255 255 255 255 255 255 255 255 255
-        255 255 255 255 255 255 255 255 255 255
-        225 103 199 72 62 168 138 50 225 225
-        225 95 204 77 54 158 132 46 223 225
-        223 87 209 82 48 148 126 43 221 225
-        220 79 213 88 43 138 120 40 217 224
-        255 255 255 255 255 255 255 255 255 255
-        255 255 255 255 255 255 255 255 255 255
-        255 255 255 255 255 255 255 255 255 255
-        255 255 255 255 255 255 255 255 255 255
-        255 255 255 255 255 255 255 255 255 255
-        63 35 39 98 35 87 147 150 98 53
-        72 36 37 89 35 93 141 144 93 61
-        81 37 36 81 36 99 135 138 88 69
-        92 39 35 74 39 106 129 132 83 79
-        40 40 220 220 40 40 220 220 40 40
-        40 220 220 40 40 220 220 40 40 220
-        220 220 40 40 220 220 40 40 220 220
-        40 40 220 220 40 40 220 220 40 40
-        40 220 220 40 40 220 220 40 40 220
-        220 220 40 40 220 220 40 40 220 220
-        40 40 220 220 40 40 220 220 40 40
-        40 220 220 40 40 220 220 40 40 220
-        220 220 40 40 220 220 40 40 220 220
-        40 40 220 220 40 40 220 220 40 40
-        """,
-    )
-    write_lines(
-      "ep/3.txt",
-      """
-        220 220 40 40 220 220 40 40 220 220
-        40 40 220 220 40 40 220 220 40 40
-        40 220 220 40 40 220 220 40 40 220
-        220 220 40 40 220 220 40 40 220 220
-        40 40 220 220 40 40 220 220 40 40
-        40 220 220 40 40 220 220 40 40 220
-        220 220 40 40 220 220 40 40 220 220
-        40 40 220 220 40 40 220 220 40 40
-        40 220 220 40 40 220 220 40 40 220
-        220 220 40 40 220 220 40 40 220 220
-        39 45 138 225 130 48 147 35 198 36
-        37 50 150 224 120 43 135 37 203 38
-        36 56 161 223 111 39 122 39 208 41
-        35 63 172 221 101 37 110 43 212 45
-        """,
-    )
+    panel = narrow_gutter + logo + narrow_gutter
+    tile =
+      ["##..##..##", "#..##..##.", "..##..##.."].flat_map(row => inked(row, 1, ink: 40, paper: 220))
+    pattern = List.filled_by(12, y => tile[y % 3])
 
+    // The panel is drawn twice, and the pattern is out of step across its cut.
+    write_episode("ep", [title + panel, panel + sky + pattern[..10], pattern[2..] + ground])
     expect_output("--repair out ep", 1, """
       Repaired into out, in the given order, with 0 rows trimmed
         001.pgm is ep/1.txt, whole
@@ -335,63 +132,12 @@ test "overlaps that may be meant are kept" with scenarios {
 
 test "an unsettled order is refused, unless the given one is to be kept" with scenarios {
   with_tool(() => {
-    write_lines(
-      "ep/1.txt",
-      """
-        215 207 52 172 108 201 164 125 152 168
-        217 202 59 161 99 204 159 132 161 176
-        219 196 67 149 91 207 154 139 169 184
-        221 189 76 137 83 210 149 146 177 191
-        222 182 85 126 75 213 144 152 184 197
-        223 174 95 114 68 215 139 159 191 203
-        224 166 105 102 61 217 134 166 198 209
-        225 157 116 91 55 219 129 172 204 213
-        """,
-    )
-    write_lines(
-      "ep/2.txt",
-      """
-        255 255 255 255 255 255 255 255 255 255
-        255 255 255 255 255 255 255 255 255 255
-        255 255 255 255 255 255 255 255 255 255
-        255 255 255 255 255 255 255 255 255 255
-        255 255 255 255 255 255 255 255 255 255
-        224 109 198 38 179 225 131 222 55 153
-        225 118 194 36 186 224 141 220 51 159
-        225 127 190 35 193 222 151 219 47 164
-        224 136 186 35 199 219 161 217 43 169
-        223 145 181 36 205 214 171 214 41 174
-        221 154 176 39 210 208 180 211 38 179
-        218 163 172 42 214 201 188 209 37 184
-        215 171 167 47 218 193 196 205 35 188
-        255 255 255 255 255 255 255 255 255 255
-        255 255 255 255 255 255 255 255 255 255
-        255 255 255 255 255 255 255 255 255 255
-        255 255 255 255 255 255 255 255 255 255
-        255 255 255 255 255 255 255 255 255 255
-        """,
-    )
-    write_lines(
-      "ep/3.txt",
-      """
-        224 166 105 102 61 217 134 166 198 209
-        225 157 116 91 55 219 129 172 204 213
-        225 149 127 80 50 221 124 178 209 217
-        225 140 138 71 45 222 119 184 214 221
-        225 131 149 62 42 223 114 189 217 223
-        224 122 160 54 39 224 109 195 221 224
-        223 113 170 47 37 225 104 200 223 225
-        222 104 180 42 35 225 99 204 224 225
-        221 96 189 38 35 225 94 208 225 224
-        219 88 197 36 36 225 89 212 225 222
-        """,
-    )
-
+    write_episode("ep", [river[..8], narrow_gutter + flashback + narrow_gutter, river[6..]])
     expect_refusal(
       "--repair out ep",
       "the order isn't settled, so name the slices in order or add --keep-order",
     )
-    write_lines("out/thumbnail.png", "thumbnail")
+    write_file("out/thumbnail.png", "thumbnail")
     expect_refusal(
       "--repair out ep",
       "the order isn't settled, so name the slices in order or add --keep-order",
@@ -413,7 +159,7 @@ test "an unsettled order is refused, unless the given one is to be kept" with sc
 }
 
 // Three slices, of which the last two are swapped and overlap.
-fn write_episode() {
+fn write_swapped_episode() {
   art = artwork(1, 30)
   for at, rows in [art[..10], art[18..], art[10..20]] { write_slice("ep/{at + 1}.pgm", rows) }
 }
@@ -429,7 +175,7 @@ const repaired = """
 
 test "the folder is named without a final slash, and holds only the slices" with scenarios {
   with_tool(() => {
-    write_episode()
+    write_swapped_episode()
     expect_output("--repair out/ ep", 0, repaired)
     expect files().keys().filter(path => not path.starts_with("ep/")).sorted()
       == ["out/001.pgm", "out/002.pgm", "out/003.pgm"]
@@ -439,7 +185,7 @@ test "the folder is named without a final slash, and holds only the slices" with
 
 test "a file at the folder's name is refused" with scenarios {
   with_tool(() => {
-    write_episode()
+    write_swapped_episode()
     expect_refusal("--repair ep/1.pgm ep", "ep/1.pgm: already exists")
     expect_refusal("--repair ep/1.pgm/ ep", "ep/1.pgm: already exists")
   })
@@ -448,7 +194,7 @@ test "a file at the folder's name is refused" with scenarios {
 test "a folder that's already there is used" with scenarios {
   name = each("empty", ".", "/")
   with_tool(() => {
-    write_episode()
+    write_swapped_episode()
     main_host().edit_disk(disk => { disk.folders["empty"] = true })
     expect_output("--repair {name} ep", 0, repaired.replace("into out", "into {name}"))
   })
@@ -457,7 +203,7 @@ test "a folder that's already there is used" with scenarios {
 test "a repair into its own source folder keeps the sources, and the check takes them in"
     with scenarios {
   with_tool(() => {
-    write_episode()
+    write_swapped_episode()
     before = files()
     outcome = run_command("--repair ep ep")
     report = run_command("ep").stdout
@@ -471,7 +217,7 @@ test "a repair into its own source folder keeps the sources, and the check takes
 test "the slices stay if the check that follows can't be made" with scenarios {
   other = each("script.txt", "4.png")
   with_tool(() => {
-    write_episode()
+    write_swapped_episode()
     write_file("out/{other}", "Episode 12\n")
     outcome = run_command("--repair out ep")
     stderr = run_command("out").stderr
@@ -485,7 +231,7 @@ test "the slices stay if the check that follows can't be made" with scenarios {
 
 test "whatever the check refuses, the repair refuses too" with scenarios {
   with_tool(() => {
-    write_episode()
+    write_swapped_episode()
     write_file("ep/4.png", "a picture")
     write_file("bare/cover.png", "a picture")
     write_file("short", "P2 2 2 255 1 2 3")
@@ -501,7 +247,7 @@ test "whatever the check refuses, the repair refuses too" with scenarios {
 
 test "a failure to write says why, and the repair can be run again" with scenarios {
   with_tool(() => {
-    write_episode()
+    write_swapped_episode()
     expect_refusal("--repair absent/out ep", "absent/out: no such file or folder")
     main_host().edit_disk(disk => { disk.free_bytes = 1500 })
     expect_refusal("--repair out ep", "out/002.pgm: the disk is full")
@@ -513,7 +259,7 @@ test "a failure to write says why, and the repair can be run again" with scenari
 test "of two repairs into one folder, one is refused" with scenarios {
   is_there = each(false, true)
   with_tool(() => {
-    write_episode()
+    write_swapped_episode()
     if is_there { write_file("out/script.md", "Episode 12") }
     check_concurrent("--repair out ep", "--repair out --keep-order ep")
   })
@@ -522,7 +268,7 @@ test "of two repairs into one folder, one is refused" with scenarios {
 test "no kill, power cut or failing disk leaves a part that the check accepts" with scenarios {
   is_there = each(false, true)
   with_tool(() => {
-    write_episode()
+    write_swapped_episode()
     if is_there { write_file("out/script.md", "Episode 12") }
     before = files()
     var outcome = CommandResult {}

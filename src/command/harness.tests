@@ -16,6 +16,11 @@ pub fn write_slice(path: Str, rows: [Row]) {
   }
 }
 
+// Writes the slices into a folder, as 1.txt, 2.txt and so on.
+pub fn write_episode(folder: Str, slices: [List<Row>]) {
+  for at, rows in slices { write_slice("{folder}/{at + 1}.txt", rows) }
+}
+
 pub fn files() -> Map<Text, List<u8>> { main_host().edit_disk(disk => copy disk.files) }
 
 pub fn has_folder(path: Str) -> Bool { main_host().edit_disk(disk => disk.is_folder(path)) }
