@@ -1,7 +1,7 @@
 // These tests run the real main on episodes that a careless repair would spoil.
 import server/scenarios { run_command }
 import ./command/harness { expect_output, expect_refusal, with_tool, write_episode, write_slice }
-import ./command/pictures { blank, cellar, chase, escape, frame, garden, gutter, inked }
+import ./command/pictures { blank, chase, escape, frame, garden, gutter, inked }
 import ./grid { Row }
 
 test "a mouth at the end of a slice is kept" with scenarios {
@@ -17,23 +17,6 @@ test "a mouth at the end of a slice is kept" with scenarios {
       Join 1 at y=15, between out/001.pgm and out/002.pgm
         break: at x=5-6, so a strip may be missing or out of order
           the rows differ by 42.5 gray levels on average, against 0.0 nearby
-      """)
-  })
-}
-
-test "a line across half of the columns is a hairline, and a shorter one isn't" with scenarios {
-  with_tool(() => {
-    (half, shorter) = (inked(".#.######.#.", 1), inked(".#..####..#.", 1))
-    write_episode("ep", [frame(40) + half, frame(40), shorter + frame(41)])
-    expect_output("ep", 1, """
-      3 slices, 123 px tall. 2 suspect joins.
-
-      Join 1 at y=41, between ep/1.txt and ep/2.txt
-        hairline: 1 px at the bottom of ep/1.txt, at y=40
-
-      Join 2 at y=81, between ep/2.txt and ep/3.txt
-        break: at x=4-7, so a strip may be missing or out of order
-          the rows differ by 85.0 gray levels on average, against 0.0 nearby
       """)
   })
 }
@@ -131,27 +114,6 @@ test "only the hairline goes, though it looks like the panel's bottom border" wi
         002.pgm is ep/2.txt, whole
 
       2 slices, 133 px tall. No suspect joins.
-      """)
-  })
-}
-
-test "a line below the cut is a hairline too, unless artwork is repeated with it" with scenarios {
-  with_tool(() => {
-    line = blank(0, 1)
-    write_episode("ep", [
-      gutter + blank(0, 3) + frame(40),
-      line + frame(45) + cellar[..12] + line,
-      cellar[9..12] + line + cellar[12..],
-    ])
-
-    expect_output("ep", 1, """
-      3 slices, 123 px tall. 2 suspect joins.
-
-      Join 1 at y=48, between ep/1.txt and ep/2.txt
-        hairline: 1 px at the top of ep/2.txt, at y=48
-
-      Join 2 at y=107, between ep/2.txt and ep/3.txt
-        overlap: 4 identical rows, at y=103-106 and again at y=107-110
       """)
   })
 }

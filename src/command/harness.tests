@@ -44,3 +44,17 @@ pub fn expect_refusal(command: Str, message: Str) {
   expect run_command(command) == CommandResult { exit_code: 2, stderr: "seams: {message}\n" }
   expect (files(), has_folder("out")) == before
 }
+
+// Checks the slices, as files named a, b, c and so on.
+pub fn expect_report(slices: [List<Row>], exit_code: u8, expected: Str) {
+  names = List.filled_by(slices.size, at => "{Char('a' + u8(at))}")
+  expect_named_report(names.join(" "), slices, exit_code, expected)
+}
+
+// `names` is the command line, with a word for each slice.
+pub fn expect_named_report(names: Str, slices: [List<Row>], exit_code: u8, expected: Str) {
+  with_tool(() => {
+    for at, name in names.words().list() { write_slice(name, slices[at]) }
+    expect_output(names, exit_code, expected)
+  })
+}
