@@ -58,6 +58,25 @@ pub fn slid(rows: [Row], offset: Int) -> List<Row> {
   rows.map(row => List.filled_by(row.size, x => row.get(x - offset) else white))
 }
 
+// Cuts a page of panels, gutters and patterns, with overlaps, lines, doubled slices and a stray.
+// Some of its grays need 16 bits.
+pub fn messy_episode(edit rng: random.Rng) -> List<List<Row>> {
+  deep: List<Row> = artwork(3, 9).map(row => row.map(gray => gray + 1))
+  parts: List<List<Row>> = [artwork(1, 7), artwork(2, 30), deep, hatched(30), flat(255, 6)]
+  var page = List<Row>(), slices = List<List<Row>>(), top = 0
+  for _ in 0..5 { page += parts[rng.below(parts.size)] }
+  while top < page.size {
+    bottom = min(top + rng.between(1, 25), page.size)
+    repeated = if rng.chance(0.5) { rng.below(top + 1) } else { 0 }
+    rows = flat(0, rng.below(2)) + page[top - repeated..bottom] + flat(0, rng.below(2))
+    slices += List.filled(if rng.chance(0.2) { 2 } else { 1 }, rows)
+    top = bottom
+  }
+
+  slices.insert(rng.below(slices.size), slices.remove(rng.below(slices.size)))
+  slices
+}
+
 // Evidence in which only the listed pairs fit, each given as (upper, lower, strength).
 pub fn fitting(slice_count: Size, pairs: [(Size, Size, Strength)]) -> Evidence {
   var strengths: List<List<Strength>> = List.filled(slice_count, List.filled(slice_count, 0))

@@ -3,7 +3,7 @@ import server/scenarios
 import ../drawing { artwork, flat, width }
 import ../grid { Row, white }
 import ./harness { expect_named_report, expect_output, expect_report, with_tool, write_slice }
-import ./pictures { ending, frame, gutter, morning, night, noon, opening, tower }
+import ./pictures { ending, gutter, morning, night, noon, opening, tower }
 
 test "misplaced slices get moves and a likely order" with scenarios {
   art = flat(255, 6) + artwork(1, 48) + flat(255, 6)
