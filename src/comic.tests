@@ -1,9 +1,9 @@
 // How well an ordinary comic is checked. No rule is right at every cut of line art, so some of
 // these tests hold the mistakes to today's count. Lower a limit when the checker gets better.
 import random
-import ./drawing { slid }
-import ./episode { Slice, inspect, inspect_join }
-import ./grid { Grid, Row }
+import ./drawing { slices_of, slid }
+import ./episode { inspect, inspect_join }
+import ./grid { Row }
 import ./line_art { Comic, border, comic, paper }
 import ./seam { Hairline, ThinLine, examine }
 
@@ -82,30 +82,31 @@ test "most white hairlines in a panel are found" {
   expect cuts.size == 304 and unseen <= 3
 }
 
-// The names are all alike, so only the artwork can give an order.
-fn sliced(rows: [Row], height: Size) -> List<Slice> {
-  rows.chunks(height).map(part => Slice { name: "slice", grid: Grid { rows: part } })
+fn cut_every(height: Size, rows: [Row]) -> List<List<Row>> {
+  rows.chunks(height).map(part => copy part)
 }
 
 test "a sound comic gets no advice, however it's sliced" {
   set_time_limit(120s)
   rows = comic(each(0..4), 12, margin: each(30, 160)).rows
-  for height in 100..400 by 15 { expect inspect(sliced(rows, height)).advice.is_empty() }
+  for height in 100..400 by 15 {
+    expect inspect(slices_of(cut_every(height, rows))).advice.is_empty()
+  }
 }
 
 test "a gutter near a cut doesn't make an unrelated slice a better fit" {
-  expect inspect(sliced(comic(9, 12, margin: 250).rows, 110)).advice.is_empty()
+  expect inspect(slices_of(cut_every(110, comic(9, 12, margin: 250).rows))).advice.is_empty()
 }
 
 test "most stray slices are put back, and none in a wrong place" {
   rows = comic(1, 12).rows
   var rng = random.new(1), left_astray = 0
   for height in 100..400 by 10 {
-    episode = sliced(rows, height)
+    episode = cut_every(height, rows)
     from = rng.below(episode.size)
     var upload = copy episode
     upload.insert((from + rng.between(1, episode.size - 1)) % episode.size, upload.remove(from))
-    if inspect(upload).advice.plan is some(plan) {
+    if inspect(slices_of(upload)).advice.plan is some(plan) {
       expect every at, slice in plan.order { upload[slice] == episode[at] }
     } else {
       left_astray += 1
@@ -117,18 +118,18 @@ test "most stray slices are put back, and none in a wrong place" {
 
 test "a stray that lands against an empty frame isn't taken to be in place" {
   (seed, height, from, to) = each((10, 110, 5, 8), (16, 350, 1, 8))
-  episode = sliced(comic(seed, 12, margin: 250).rows, height)
+  episode = cut_every(height, comic(seed, 12, margin: 250).rows)
   var upload = copy episode
   upload.insert(to, upload.remove(from))
-  advice = inspect(upload).advice
+  advice = inspect(slices_of(upload)).advice
   expect advice.plan is none and not advice.unsettled.is_empty()
 }
 
 test "a narrow panel's border is no hairline that could tie a stray to it" {
-  episode = sliced(comic(13, 12, margin: 250).rows, 170)
+  episode = cut_every(170, comic(13, 12, margin: 250).rows)
   var upload = copy episode
   upload.insert(22, upload.remove(6))
-  found = inspect(upload)
+  found = inspect(slices_of(upload))
   expect found.joins[21].seam.hairline.rows() == 0
   expect found.advice.plan is some(plan) and plan.order.map(slice => upload[slice]) == episode
 }

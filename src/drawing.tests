@@ -1,8 +1,9 @@
-// Pictures and evidence for the other tests.
+// Pictures, slices and evidence for the other tests.
 import random
+import ./episode { Slice }
 import ./evidence { Evidence }
 import ./fit { Strength }
-import ./grid { Row, white }
+import ./grid { Grid, Row, white }
 import ./rows { level }
 
 pub const width = 96
@@ -75,6 +76,14 @@ pub fn messy_episode(edit rng: random.Rng) -> List<List<Row>> {
 
   slices.insert(rng.below(slices.size), slices.remove(rng.below(slices.size)))
   slices
+}
+
+// An upload of these pictures. Its names count up, so only the artwork can give another order.
+pub fn slices_of(pictures: [List<Row>]) -> List<Slice> {
+  List.filled_by(pictures.size, at => Slice {
+    name: "ep/{at + 1}.txt",
+    grid: Grid { rows: pictures[at] },
+  })
 }
 
 // Evidence in which only the listed pairs fit, each given as (upper, lower, strength).

@@ -1,5 +1,5 @@
 import random
-import ./drawing { artwork, flat, hatched }
+import ./drawing { artwork, flat, hatched, slices_of }
 import ./grid { Row }
 
 type Scramble = sorted_as_text | one_stray | shuffled
@@ -61,17 +61,17 @@ test "names are counted as they're printed" {
   expect inspect(upload).advice.rival == :by_name([0, 3, 4, 1, 2])
 }
 
-// Cuts a sound episode at random. The names are all alike, so only the artwork can give an order.
+// Cuts a sound episode at random.
 fn cut_anywhere(edit rng: random.Rng, page: [Row]) -> List<Slice> {
-  var slices = List<Slice>(), top = 0
+  var pictures = List<List<Row>>(), top = 0
   while top < page.size {
     end = top + rng.between(10, 60)
     bottom = if end + 10 > page.size { page.size } else { end }
-    slices.push(Slice { name: "slice", grid: Grid { rows: page[top..bottom] } })
+    pictures.push(copy page[top..bottom])
     top = bottom
   }
 
-  slices
+  slices_of(pictures)
 }
 
 test "a sound episode gets no advice, whatever it draws more than once" (seed: u16) {
@@ -89,21 +89,16 @@ type Period = Int where 1 <= it <= 20
 test "a slice counts as repeated unless it's one pattern twice or more" (period: Period, size: u8) {
   tile = artwork(1, period)
   rows = List.filled_by(1 + Int(size) % 60, y => tile[y % period])
-  slice = Slice { name: "slice", grid: Grid { rows } }
   is_pattern = rows.size >= 2 * period
-  expect find_duplicates([slice, slice]).is_empty() == is_pattern
-}
-
-fn inspect_pair(upper: [Row], lower: [Row]) -> Findings {
-  inspect([upper, lower].map(rows => Slice { name: "slice", grid: Grid { rows } }))
+  expect find_duplicates(slices_of([rows, rows])).is_empty() == is_pattern
 }
 
 test "only a blank band of five or more rows hides a missing strip" (seed: u16, shades: (u8, u8)) {
   art = artwork(seed, 30)
   for above in 0..=5 {
     for below in 0..=5 {
-      found = inspect_pair(art[..10] + flat(shades.0, above), flat(shades.1, below) + art[20..])
-      expect found.is_clean() == (above + below >= 5)
+      pair = [art[..10] + flat(shades.0, above), flat(shades.1, below) + art[20..]]
+      expect inspect(slices_of(pair)).is_clean() == (above + below >= 5)
     }
   }
 }

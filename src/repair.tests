@@ -1,13 +1,6 @@
 import ./decode { decode }
-import ./drawing { artwork, flat }
+import ./drawing { artwork, flat, slices_of }
 import ./grid { Row }
-
-fn slices_of(pictures: [List<Row>]) -> List<Slice> {
-  List.filled_by(pictures.size, at => Slice {
-    name: "ep/{at + 1}.txt",
-    grid: Grid { rows: pictures[at] },
-  })
-}
 
 fn list_for(slices: [Slice], keeps_order: Bool = false) -> Text? {
   repair_of(slices, keeps_order)?.list(slices, "out")

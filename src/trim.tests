@@ -1,10 +1,6 @@
 import random
-import ./drawing { artwork, bare_frame, flat, hatched, slid, width }
-import ./grid { Grid, white }
-
-fn slices_of(pictures: [List<Row>]) -> List<Slice> {
-  pictures.map(rows => Slice { name: "slice", grid: Grid { rows } })
-}
+import ./drawing { artwork, bare_frame, flat, hatched, slices_of, slid, width }
+import ./grid { white }
 
 // The rows that are left of each picture, in the given order.
 fn trimmed(pictures: [List<Row>]) -> List<List<Row>> {
