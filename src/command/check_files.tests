@@ -20,6 +20,17 @@ test "a slice that can't be read is refused" with scenarios {
   })
 }
 
+test "text whose last number lost a digit is refused, though its join is sound" with scenarios {
+  with_tool(() => {
+    write_file("a.txt", "0 100 200\n2 102 202\n")
+    write_file("b.txt", "4 104 204\n6 106 20")
+    expect_refusal(
+      "a.txt b.txt",
+      "b.txt: the last number may be cut short, so add a line break if the file is whole",
+    )
+  })
+}
+
 test "text is read whatever its name, and needn't end in a line break" with scenarios {
   with_tool(() => {
     write_file("ep/1.pgm", "1 2\n3 255")

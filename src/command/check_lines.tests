@@ -1,8 +1,9 @@
 // What a check reports of hairlines and thin lines.
 import server/scenarios
 import ../drawing { artwork, dotted, flat }
+import ../rows { level }
 import ./harness { expect_named_report, expect_output, expect_report, with_tool, write_episode }
-import ./pictures { blank, cellar, frame, gutter, inked, other_waves, waves }
+import ./pictures { blank, cellar, frame, gutter, inked, meadow, other_waves, waves }
 
 test "a hairline of one row is suspect by itself" with scenarios {
   art = artwork(1, 20)
@@ -39,6 +40,37 @@ test "a line across half of the columns is a hairline, and a shorter one isn't" 
       Join 2 at y=81, between ep/2.txt and ep/3.txt
         break: at x=4-7, so a strip may be missing or out of order
           the rows differ by 85.0 gray levels on average, against 0.0 nearby
+      """)
+  })
+}
+
+test "a column counts toward a line's half only if it stands out from both sides" with scenarios {
+  with_tool(() => {
+    // The line has 11 of the 24 columns. Either faint stroke would make it 12, if that counted.
+    var above = inked(".#....................#.", 10), below = copy above
+    for edit row in above { row[15] = 245 * level }
+    for edit row in below { row[16] = 245 * level }
+    write_episode("ep", [above + inked(".#.###########........#.", 1), below])
+    expect_output("ep", 1, """
+      2 slices, 21 px tall. 1 suspect join.
+
+      Join 1 at y=11, between ep/1.txt and ep/2.txt
+        break: at x=3-16, so a strip may be missing or out of order
+          the rows differ by 117.3 gray levels on average, against 0.0 nearby
+      """)
+  })
+}
+
+test "a line that's once on each side of the cut is an overlap" with scenarios {
+  with_tool(() => {
+    var art = copy meadow
+    for edit gray in art[9] { gray = (gray / level / 2 + 127) * level }  // It's halfway to white.
+    write_episode("ep", [art[..10], art[9..]])
+    expect_output("ep", 1, """
+      2 slices, 21 px tall. 1 suspect join.
+
+      Join 1 at y=10, between ep/1.txt and ep/2.txt
+        overlap: 1 identical row, at y=9 and again at y=10
       """)
   })
 }

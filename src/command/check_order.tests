@@ -2,8 +2,10 @@
 import server/scenarios
 import ../drawing { artwork, flat, width }
 import ../grid { Row, white }
-import ./harness { expect_named_report, expect_output, expect_report, with_tool, write_slice }
-import ./pictures { ending, gutter, morning, night, noon, opening, tower }
+import ./harness {
+  expect_named_report, expect_output, expect_report, with_tool, write_episode, write_slice,
+}
+import ./pictures { ending, gutter, morning, night, noon, opening, stairs, tower }
 
 test "misplaced slices get moves and a likely order" with scenarios {
   art = flat(255, 6) + artwork(1, 48) + flat(255, 6)
@@ -21,6 +23,30 @@ test "misplaced slices get moves and a likely order" with scenarios {
       b
       c
     """)
+}
+
+test "a first slice that's uploaded last goes to the top" with scenarios {
+  with_tool(() => {
+    write_episode("ep", [
+      stairs[8..16],
+      stairs[16..24],
+      stairs[24..] + gutter,
+      gutter + stairs[..8],
+    ])
+    expect_output("ep", 1, """
+      4 slices, 42 px tall. No suspect joins. Some slices fit better elsewhere.
+      Not judged, at blank space: join 3.
+
+      Suggested moves
+        move ep/4.txt to the top
+
+      Likely order (as uploaded, wherever the artwork doesn't say)
+        ep/4.txt
+        ep/1.txt
+        ep/2.txt
+        ep/3.txt
+      """)
+  })
 }
 
 test "swapped slices are found though their wrong join is an empty frame" with scenarios {

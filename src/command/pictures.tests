@@ -129,6 +129,38 @@ pub const cellar = striped(
   lightest: 225,
 )
 
+pub const market = striped(
+  [242, 137, 336, 270, 341, 179, 73, 195, 5, 191, 247, 140],
+  [7, 5, 4, 5, 7, 6, 5, 6, 5, 4, 5, 4],
+  height: 20,
+)
+
+pub const stairs = striped(
+  [132, 148, 350, 350, 95, 333, 118, 341, 75, 115, 328, 95],
+  [5, 4, 5, 6, 4, 7, 5, 4, 6, 5, 4, 6],
+  height: 32,
+)
+
+pub const bridge = striped(
+  [54, 315, 359, 333, 269, 126, 138, 130, 149, 37, 337, 230],
+  [6, 7, 7, 7, 4, 6, 5, 6, 6, 6, 6, 5],
+  height: 17,
+)
+
+pub const meadow = striped(
+  [106, 5, 266, 18, 80, 122, 8, 28, 348, 75, 355, 188],
+  [5, 4, 6, 7, 6, 6, 7, 6, 6, 5, 5, 6],
+  height: 20,
+)
+
+// This is 14 px wide.
+
+pub const panorama = striped(
+  [231, 286, 238, 231, 260, 300, 97, 94, 262, 243, 322, 314, 95, 48],
+  [5, 4, 4, 7, 7, 5, 4, 4, 4, 4, 5, 5, 4, 7],
+  height: 24,
+)
+
 // These are 10 px wide.
 
 pub fn narrow_blank(shade: u8, height: Size) -> List<Row> { flat(shade, height, columns: 10) }

@@ -6,8 +6,8 @@ import ../drawing { messy_episode }
 import ../grid { Row }
 import ./harness { expect_output, expect_refusal, files, with_tool, write_episode, write_slice }
 import ./pictures {
-  blank, forest, frame, garden, ground, harbor, inked, logo, narrow_blank, narrow_gutter, sky,
-  title,
+  blank, bridge, forest, frame, garden, ground, harbor, inked, logo, narrow_blank, narrow_gutter,
+  sky, title,
 }
 
 test "an episode is reordered and trimmed, once" with scenarios {
@@ -99,6 +99,20 @@ test "a slice that's uploaded twice is left out, and a break stays" with scenari
       Join 3 at y=24, between out/003.pgm and out/004.pgm
         break: at x=0-9, so a strip may be missing or out of order
           the rows differ by 129.9 gray levels on average, against 6.2 nearby
+      """)
+  })
+}
+
+test "a slice can be trimmed to a single row" with scenarios {
+  with_tool(() => {
+    write_episode("ep", [bridge[..8], bridge[5..9], bridge[9..]])
+    expect_output("--repair out --keep-order ep", 0, """
+      Repaired into out, in the given order, with 3 rows trimmed
+        001.pgm is ep/1.txt, whole
+        002.pgm is ep/2.txt, row 3
+        003.pgm is ep/3.txt, whole
+
+      3 slices, 17 px tall. No suspect joins.
       """)
   })
 }
