@@ -38,6 +38,13 @@ test "text is read whatever its name, and needn't end in a line break" with scen
   })
 }
 
+test "a PGM picture is read whatever its name" with scenarios {
+  with_tool(() => {
+    write_file("ep/1.txt", "P5 2 1 255\nab")
+    expect_output("ep", 0, "1 slice, 1 px tall. No suspect joins.")
+  })
+}
+
 test "a folder's slices are taken in counting order" with scenarios {
   with_tool(() => {
     write_file("episode/cover.png", "")
