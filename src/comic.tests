@@ -1,11 +1,12 @@
 // How well an ordinary comic is checked. No rule is right at every cut of line art, so some of
 // these tests hold the mistakes to today's count. Lower a limit when the checker gets better.
 import random
+import ./band { Band }
 import ./drawing { slices_of, slid }
 import ./episode { inspect, inspect_join }
 import ./grid { Row }
 import ./line_art { Comic, border, comic, paper }
-import ./seam { Hairline, ThinLine, examine }
+import ./seam { examine }
 
 // Every seventh cut that has `depth` more rows of the same panel's inside below it.
 fn cuts_in_panels(drawn: Comic, depth: Size) -> List<Size> {
@@ -45,7 +46,7 @@ test "a white line hides no missing strip that's found without it" {
     (upper, lower) = (drawn.rows[y - 40..y], drawn.rows[y + 40..])
     is_break = examine(upper, lower).fit is :broken(_)
     join = inspect_join(upper + paper(1), lower, y)
-    expect (join.thin_line == ThinLine { above: 1, below: 0 }) == is_break
+    expect (join.thin_line == Band { above: 1, below: 0 }) == is_break
   }
 }
 
@@ -76,7 +77,7 @@ test "most white hairlines in a panel are found" {
   drawn = comic(1, 8)
   cuts = cuts_in_panels(drawn, 0)
   unseen = cuts.count(y => {
-    examine(drawn.rows[y - 40..y] + paper(1), drawn.rows[y..]).hairline != Hairline { above: 1 }
+    examine(drawn.rows[y - 40..y] + paper(1), drawn.rows[y..]).hairline != Band { above: 1 }
   })
 
   expect cuts.size == 304 and unseen <= 3

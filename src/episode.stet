@@ -2,6 +2,7 @@
 part proofs/episode
 
 import printf
+import ./band { Band }
 import ./evidence
 import ./file_names { counting_order }
 import ./grid { Grid, Row }
@@ -10,14 +11,14 @@ import ./overlap { is_exact_overlap }
 import ./plan { is_sound }
 import ./repeats { is_background }
 import ./rows { is_one_shade }
-import ./seam { Hairline, Seam, ThinLine, examine, find_thin_line, has_twin_nearby, is_whole_band }
+import ./seam { Seam, examine, find_thin_line, has_twin_nearby, is_whole_band }
 
 pub data Slice { name: Text, grid: Grid }
 
 pub fn Slice.printed_name(self) -> Text { printf.replace_control_chars(@name) }
 
 // Join i is between slices i and i + 1. y is the first row below it, in the whole picture.
-pub data Join { y: Int, seam: Seam, thin_line: ThinLine? }
+pub data Join { y: Int, seam: Seam, thin_line: Band? }
 
 // Two slices with the same pixels, by their positions in the upload.
 pub data Duplicate { first: Size, again: Size }
@@ -26,7 +27,7 @@ pub data Findings { height: Int, joins: List<Join>, duplicates: List<Duplicate>,
 
 pub fn Join.is_suspect(self) -> Bool {
   // No overlap, hairline or thin line that was found is kept from the editor.
-  claim result or (@seam.fit is not :overlap(_, _) and @seam.hairline == Hairline {})
+  claim result or (@seam.fit is not :overlap(_, _) and @seam.hairline == Band {})
   claim result or @thin_line is none
 
   match @seam.fit {
@@ -53,7 +54,7 @@ spec fn shows_at(picture: [Row], y: Int, rows: [Row]) -> Bool {
 
 // The join's y, and the ranges that the report works out from it, point at the right rows.
 spec fn is_located(picture: [Row], upper: [Row], lower: [Row], join: Join) -> Bool {
-  Hairline { above, below } = join.seam.hairline
+  Band { above, below } = join.seam.hairline
   shows_at(picture, join.y - upper.size, upper)
     and shows_at(picture, join.y, lower)
     and shows_at(picture, join.y - above, upper.last_items(above))
@@ -152,7 +153,7 @@ pub proof fn thin_line_hides_no_break(slices: [Slice], at: Size, above: Size, be
   }
 
   if examine(top, bottom) returns behind and behind.fit is :broken(_) {
-    line = ThinLine { above, below }
+    line = Band { above, below }
     prove is_whole_band(upper, lower, line)
     prove if find_thin_line(upper, lower) returns found { found == line }
     prove if examine(upper, lower) returns seam and seam.hairline.rows() == 0 {

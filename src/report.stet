@@ -1,10 +1,10 @@
 // Puts the findings into words for the editor.
+import ./band { Band }
 import ./episode { Findings, Join, Slice }
 import ./fit { Fit }
 import ./order { Link, Rival }
 import ./plan { Move, Plan }
 import ./rows { level }
-import ./seam { ThinLine }
 
 pub fn write(slices: [Slice], findings: Findings) -> Text {
   claim every lines in contents(slices.map(slice => slice.printed_name()), findings) {
@@ -92,25 +92,25 @@ spec fn rows_from(y: Int, count: Int) -> [u8] {
 fn suspect_join(names: [Text], findings: Findings, at: Size) -> List<Text> {
   // These are the ranges that `episode.inspect` proves to hold a line or the repeated rows.
   spec y = findings.joins[at].y
-  spec thin = findings.joins[at].seam.hairline
+  spec hairline = findings.joins[at].seam.hairline
   claim result[0] == "Join {at + 1} at y={y}, between {names[at]} and {names[at + 1]}"
-  claim thin.above == 0 or any line in result {
+  claim hairline.above == 0 or any line in result {
     line.bytes
-      == "  hairline: {thin.above} px at the bottom of {names[at]}, at ".bytes
-        + rows_from(y - thin.above, thin.above)
+      == "  hairline: {hairline.above} px at the bottom of {names[at]}, at ".bytes
+        + rows_from(y - hairline.above, hairline.above)
   }
 
-  claim thin.below == 0 or any line in result {
+  claim hairline.below == 0 or any line in result {
     line.bytes
-      == "  hairline: {thin.below} px at the top of {names[at + 1]}, at ".bytes
-        + rows_from(y, thin.below)
+      == "  hairline: {hairline.below} px at the top of {names[at + 1]}, at ".bytes
+        + rows_from(y, hairline.below)
   }
 
-  claim if findings.joins[at].thin_line is some(band) {
+  claim if findings.joins[at].thin_line is some(thin_line) {
     any line in result {
       line.bytes
-        == "  thin line: {band.above + band.below} px at ".bytes
-          + rows_from(y - band.above, band.above + band.below)
+        == "  thin line: {thin_line.rows()} px at ".bytes
+          + rows_from(y - thin_line.above, thin_line.rows())
           + ", between different pictures, so a strip may be missing".bytes
     }
   }
@@ -118,9 +118,9 @@ fn suspect_join(names: [Text], findings: Findings, at: Size) -> List<Text> {
   claim if findings.joins[at].seam.fit is :overlap(count, _) {
     result[result.size - 1].bytes
       == "  overlap: {count} identical {if count == 1 { "row" } else { "rows" }}, at ".bytes
-        + rows_from(y - thin.above - count, count)
+        + rows_from(y - hairline.above - count, count)
         + " and again at ".bytes
-        + rows_from(y + thin.below, count)
+        + rows_from(y + hairline.below, count)
   }
 
   join = findings.joins[at]
@@ -129,29 +129,27 @@ fn suspect_join(names: [Text], findings: Findings, at: Size) -> List<Text> {
   var lines: List<Text> = ["Join {at + 1} at y={join.y}, between {upper} and {lower}"]
 
   // The hairline takes up the rows from `top` to just before `bottom`.
-  hairline = join.seam.hairline
-  top = join.y - hairline.above
-  bottom = join.y + hairline.below
-  if hairline.above > 0 {
-    lines.push(
-      "  hairline: {hairline.above} px at the bottom of {upper}, at {span("y", top, join.y - 1)}"
-    )
+  Band { above, below } = join.seam.hairline
+  top = join.y - above
+  bottom = join.y + below
+  if above > 0 {
+    lines.push("  hairline: {above} px at the bottom of {upper}, at {span("y", top, join.y - 1)}")
   }
 
-  if hairline.below > 0 {
-    lines.push(
-      "  hairline: {hairline.below} px at the top of {lower}, at {span("y", join.y, bottom - 1)}"
-    )
+  if below > 0 {
+    lines.push("  hairline: {below} px at the top of {lower}, at {span("y", join.y, bottom - 1)}")
   }
 
-  if join.thin_line is some(ThinLine { above, below }) {
-    place = "{above + below} px at {span("y", join.y - above, join.y + below - 1)}"
+  if join.thin_line is some(thin_line) {
+    ys = span("y", join.y - thin_line.above, join.y + thin_line.below - 1)
+    place = "{thin_line.rows()} px at {ys}"
     lines.push("  thin line: {place}, between different pictures, so a strip may be missing")
   }
 
   match join.seam.fit {
     :blank | :too_thin | :continues(_) => {}
-    :unequal_widths(above, below) => lines.push("  width: {above} px above, but {below} px below")
+    :unequal_widths(upper_width, lower_width) =>
+      lines.push("  width: {upper_width} px above, but {lower_width} px below")
     :shifted(offset, _) => {
       direction = if offset > 0 { "right" } else { "left" }
       lines.push("  shift: the artwork below sits {offset.abs()} px to the {direction}")

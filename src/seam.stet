@@ -1,6 +1,7 @@
 // Examines a join, and looks past a hairline border or a thin blank line if there is one.
 part proofs/seam
 
+import ./band { Band }
 import ./fit { Fit, allowed_change, compare }
 import ./grid { Gray, Row }
 import ./overlap { is_exact_overlap }
@@ -9,13 +10,8 @@ import ./rows {
   shade_tolerance,
 }
 
-// How many of a line's rows are on each side of the join. Both are 0 if there's no line.
-pub data Hairline { above: Size = 0, below: Size = 0 }
-
-pub fn Hairline.rows(self) -> Int { @above + @below }
-
-// The fit is that of the slices without their hairline.
-pub data Seam { hairline: Hairline, fit: Fit }
+// The fit is that of the slices without their hairline, which has no rows if there is none.
+pub data Seam { hairline: Band, fit: Fit }
 
 // One side of the join is blank for more rows than a hairline has, or all the way through.
 pub spec fn touches_blank_space(upper: [Row], lower: [Row]) -> Bool {
@@ -80,7 +76,7 @@ pub fn examine(upper: [Row], lower: [Row]) -> Seam {
         or every y in start..end { lower[y] == lower[start] })
   }
 
-  as_given = Seam { hairline: Hairline {}, fit: compare(upper, lower) }
+  as_given = Seam { hairline: Band {}, fit: compare(upper, lower) }
   if as_given.fit is :unequal_widths(_, _) { return as_given }
 
   // No line could explain most overlaps, so those are spared the search for one.
@@ -98,7 +94,7 @@ pub fn examine(upper: [Row], lower: [Row]) -> Seam {
 fn find_hairline(upper: [Row], lower: [Row]) -> Seam? {
   for thickness in 1..=max_hairline_rows {
     for above in 0..=thickness {
-      hairline = Hairline { above, below: thickness - above }
+      hairline = Band { above, below: thickness - above }
       if fit_across(upper, lower, hairline) is some(fit) { return Seam { hairline, fit } }
     }
   }
@@ -137,7 +133,7 @@ pub proof fn blank_band_is_no_evidence(upper: [Row], lower: [Row], above: Size, 
 
 // The fit across a hairline, or none if those rows aren't one. They are only if the same picture
 // goes on behind them. A line between two different things is a panel's border or a thin gutter.
-fn fit_across(upper: [Row], lower: [Row], hairline: Hairline) -> Fit? {
+fn fit_across(upper: [Row], lower: [Row], hairline: Band) -> Fit? {
   if hairline.above >= upper.size or hairline.below >= lower.size { return none }
   top = upper[..upper.size - hairline.above]
   bottom = lower[hairline.below..]
@@ -164,23 +160,18 @@ fn fit_across(upper: [Row], lower: [Row], hairline: Hairline) -> Fit? {
   if is_hairline and not line.all(row => is_drawn_nearby(row, top, bottom)) { fit } else { none }
 }
 
-// Blank rows between two different pictures, counted on each side of the join.
-pub data ThinLine { above: Size, below: Size }
-
 // A line that hides a break. It has no part in a join's score, so `examine` doesn't look for one.
-pub fn find_thin_line(upper: [Row], lower: [Row]) -> ThinLine? {
+pub fn find_thin_line(upper: [Row], lower: [Row]) -> Band? {
   // It's the whole blank band, and there's a break behind it.
-  claim if result is some(line) {
-    1 <= line.above + line.below <= 4 and is_whole_band(upper, lower, line)
-  }
+  claim if result is some(line) { 1 <= line.rows() <= 4 and is_whole_band(upper, lower, line) }
 
   claim if result is some(line) {
     examine(upper[..upper.size - line.above], lower[line.below..]).fit is :broken(_)
   }
 
   // Such a band is always found, unless each of its rows has a twin nearby.
-  claim every line: ThinLine {
-    if 1 <= line.above + line.below <= 4 and is_whole_band(upper, lower, line) {
+  claim every line: Band {
+    if 1 <= line.rows() <= 4 and is_whole_band(upper, lower, line) {
       (over, under) = (upper[..upper.size - line.above], lower[line.below..])
       result == line
         or examine(over, under).fit is not :broken(_)
@@ -199,11 +190,11 @@ pub fn find_thin_line(upper: [Row], lower: [Row]) -> ThinLine? {
   if examine(top, bottom).fit is not :broken(_) { return none }
 
   band = upper[top.size..] + lower[..below]
-  if band.all(row => is_drawn_nearby(row, top, bottom)) { none } else { ThinLine { above, below } }
+  if band.all(row => is_drawn_nearby(row, top, bottom)) { none } else { Band { above, below } }
 }
 
 // The line's rows are blank, and each slice has artwork right behind them.
-pub spec fn is_whole_band(upper: [Row], lower: [Row], line: ThinLine) -> Bool {
+pub spec fn is_whole_band(upper: [Row], lower: [Row], line: Band) -> Bool {
   start = upper.size - line.above
   start > 0
     and line.below < lower.size

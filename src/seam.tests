@@ -6,13 +6,13 @@ test "a hairline is measured on each side of the join" (seed: u16, shade: u8) {
   art = artwork(seed, 20)
   (above, below) = each((1, 0), (0, 1), (1, 1), (2, 2), (0, 4))
   seam = examine(art[..10] + flat(shade, above), flat(shade, below) + art[10..])
-  expect seam.hairline == Hairline { above, below } and seam.fit is :continues(_)
+  expect seam.hairline == Band { above, below } and seam.fit is :continues(_)
 }
 
 test "a half-transparent edge row is a hairline" {
   var art = artwork(1, 20)
   for edit gray in art[9] { gray = gray / 2 + white / 2 }
-  expect examine(art[..10], art[10..]).hairline == Hairline { above: 1 }
+  expect examine(art[..10], art[10..]).hairline == Band { above: 1 }
 }
 
 test "a column stands out only by more than 8 levels, and from both sides at once" {
@@ -32,7 +32,7 @@ test "a column stands out only by more than 8 levels, and from both sides at onc
 
 test "a line across blank space is a hairline" {
   expect examine(flat(255, 9), flat(200, 1) + flat(255, 9))
-    == Seam { hairline: Hairline { below: 1 }, fit: :blank }
+    == Seam { hairline: Band { below: 1 }, fit: :blank }
 }
 
 test "a shift or an overlap is found behind a hairline" {
@@ -44,13 +44,13 @@ test "a shift or an overlap is found behind a hairline" {
 test "an overlap is found behind a faint hairline, even if it scores nothing" {
   ink: List<Row> = List.filled_by(4, y => List.filled_by(width, x => u16(white * Int(x != 9 + y))))
   expect examine(flat(255, 9) + ink + flat(255, 1), ink + flat(0, 9))
-    == Seam { hairline: Hairline { above: 1 }, fit: :overlap(4, 0) }
+    == Seam { hairline: Band { above: 1 }, fit: :overlap(4, 0) }
 }
 
 test "an overlap that ends in a line stays one, unless the line alone explains it" {
   (line, frame, art) = (flat(0, 1), bare_frame(40), artwork(1, 9))
   expect examine(art + frame + line, frame + line + art)
-    == Seam { hairline: Hairline { above: 1 }, fit: :continues(0) }
+    == Seam { hairline: Band { above: 1 }, fit: :continues(0) }
 
   // Its other rows aren't quite identical.
   var marked = copy frame
@@ -80,7 +80,7 @@ fn expect_only_overlap(upper: [Row], lower: [Row], size: Size) {
 
 test "a gutter, however thin, or a panel's own border is no hairline" {
   art = artwork(1, 20)
-  blank = Seam { hairline: Hairline {}, fit: :blank }
+  blank = Seam { hairline: Band {}, fit: :blank }
   expect examine(art + flat(255, 1), flat(255, 1) + artwork(2, 9)) == blank
   expect examine(art[..10] + flat(255, 5), art[10..]) == blank
   expect examine(art + flat(0, 1), flat(255, 9)) == blank
@@ -119,7 +119,7 @@ test "no sound cut through dots or ruled lines is a hairline, a thin line or an 
 test "a hairline is found near a gutter, another hairline or unlike lines" {
   (art, line) = (artwork(1, 30), flat(255, 1))
   nearby = each(artwork(2, 3) + flat(255, 5), line, artwork(2, 3) + flat(0, 1))
-  expect examine(nearby + art[..15] + line, art[15..]).hairline == Hairline { above: 1 }
+  expect examine(nearby + art[..15] + line, art[15..]).hairline == Band { above: 1 }
 }
 
 test "slices of any small shape can be examined" (pixels: [u16; 36], size: u8, cut: u8) {
@@ -133,7 +133,7 @@ test "a thin gutter of any shade doesn't link two pictures" (seed: u16, shade: u
   above = each(0..=thickness)
   upper = artwork(seed, 10) + flat(shade, above)
   lower = flat(shade, thickness - above) + artwork(-1, 10)
-  expect examine(upper, lower) == Seam { hairline: Hairline {}, fit: :blank }
+  expect examine(upper, lower) == Seam { hairline: Band {}, fit: :blank }
 }
 
 test "a thin blank band doesn't change the score of artwork that goes on" (seed: u16, shade: u8) {
@@ -149,7 +149,7 @@ test "a thin line is measured on each side of the join" (seed: u16, shades: (u8,
   above = each(0..=thickness)
   (art, below) = (artwork(seed, 30), thickness - above)
   expect find_thin_line(art[..10] + flat(shades.0, above), flat(shades.1, below) + art[20..])
-    == ThinLine { above, below }
+    == Band { above, below }
 }
 
 test "a thin line needs artwork on both sides, and a break between them" {

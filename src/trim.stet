@@ -1,8 +1,9 @@
 // Decides which rows of each slice a repair keeps.
+import ./band { Band }
 import ./episode { Slice }
 import ./grid { Row }
 import ./repeats { is_panel_or_pattern, may_be_meant, repeats_beyond_its_copies }
-import ./seam { Hairline, Seam, examine }
+import ./seam { Seam, examine }
 
 // A slice, by its position in the upload, keeps its rows `start..end`.
 pub data Cut { slice: Size, start: Size, end: Size } where start <= end
@@ -99,10 +100,8 @@ pub proof fn no_artwork_is_lost(slices: [Slice], order: [Size], at: Size, y: Siz
   }
 }
 
-// How many rows a join removes on each side.
-data Loss { above: Size, below: Size }
-
-fn loss_at(upper: [Row], lower: [Row]) -> Loss {
+// The rows that a join removes.
+fn loss_at(upper: [Row], lower: [Row]) -> Band {
   claim examine(upper, lower) returns _ and result.above < upper.size and result.below <= lower.size
   claim every y in 0..upper.size {
     (y >= upper.size - result.above) == removes_from_upper(upper, lower, y)
@@ -111,11 +110,11 @@ fn loss_at(upper: [Row], lower: [Row]) -> Loss {
   claim every y in 0..lower.size { (y < result.below) == removes_from_lower(upper, lower, y) }
 
   Seam { hairline, fit } = examine(upper, lower)
-  Hairline { above, below } = hairline
+  Band { above, below } = hairline
   (top, bottom) = (upper[..upper.size - above], lower[below..])
   if fit is :overlap(count, _) and not may_be_meant(top, bottom, count) {
-    return Loss { above, below: below + count }
+    return Band { above, below: below + count }
   }
 
-  Loss { above, below }
+  Band { above, below }
 }
