@@ -11,7 +11,9 @@ import ./overlap { is_exact_overlap }
 import ./plan { is_sound }
 import ./repeats { is_background }
 import ./rows { is_one_shade }
-import ./seam { Seam, examine, find_thin_line, has_twin_nearby, is_whole_band }
+import ./seam { Seam, examine }
+import ./thin_line { find_thin_line, is_whole_band }
+import ./twin { has_twin_nearby }
 
 pub data Slice { name: Text, grid: Grid }
 

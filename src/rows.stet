@@ -33,6 +33,16 @@ pub const max_hairline_rows = 4
 
 pub fn distance(a: Gray, b: Gray) -> Gray { max(a, b) - min(a, b) }
 
+pub spec fn looks_like(row: [Gray], line: [Gray]) -> Bool {
+  every x in 0..min(row.size, line.size) { (Int(row[x]) - Int(line[x])).abs() <= shade_tolerance }
+}
+
+pub fn differs_visibly(a: [Gray], b: [Gray]) -> Bool {
+  claim result == not looks_like(a, b)
+
+  any x in 0..a.size { distance(a[x], b[x]) > shade_tolerance }
+}
+
 // The average distance between pixels in the same column.
 pub simd fn difference(a: [Gray], b: [Gray]) -> Int {
   require a.size == b.size, a.size > 0

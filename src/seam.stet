@@ -1,14 +1,10 @@
-// Examines a join, and looks past a hairline border or a thin blank line if there is one.
-part proofs/seam
-
+// Examines a join, and looks past a hairline if there is one.
 import ./band { Band }
-import ./fit { Fit, allowed_change, compare }
-import ./grid { Gray, Row }
+import ./fit { Fit, compare }
+import ./grid { Row }
+import ./hairline { cuts_across, fit_across }
 import ./overlap { is_exact_overlap }
-import ./rows {
-  are_blank, brightness, distance, is_blank, is_one_shade, max_hairline_rows, ordinary_in_artwork,
-  shade_tolerance,
-}
+import ./rows { are_blank, is_one_shade, max_hairline_rows }
 
 // The fit is that of the slices without their hairline, which has no rows if there is none.
 pub data Seam { hairline: Band, fit: Fit }
@@ -18,16 +14,6 @@ pub spec fn touches_blank_space(upper: [Row], lower: [Row]) -> Bool {
   depth = max_hairline_rows + 1
   (every y in max(upper.size - depth, 0)..upper.size { is_one_shade(upper[y]) })
     or every y in 0..min(depth, lower.size) { is_one_shade(lower[y]) }
-}
-
-// The row is blank, or else stands out from both of the others in at least half of its columns.
-spec fn cuts_across(row: [Gray], above: [Gray], below: [Gray]) -> Bool {
-  standing_out = range_list(0, row.size).count(x => {
-    (x < above.size and (Int(row[x]) - Int(above[x])).abs() > 8 * 257)
-      and (x < below.size and (Int(row[x]) - Int(below[x])).abs() > 8 * 257)
-  })
-
-  is_one_shade(row) or 2 * standing_out >= row.size
 }
 
 pub fn examine(upper: [Row], lower: [Row]) -> Seam {
@@ -129,168 +115,4 @@ pub proof fn blank_band_is_no_evidence(upper: [Row], lower: [Row], above: Size, 
         and below <= removed.below
         and seam.fit == compare(upper[..upper.size - removed.above], lower[removed.below..]))
   }
-}
-
-// The fit across a hairline, or none if those rows aren't one. They are only if the same picture
-// goes on behind them. A line between two different things is a panel's border or a thin gutter.
-fn fit_across(upper: [Row], lower: [Row], hairline: Band) -> Fit? {
-  if hairline.above >= upper.size or hairline.below >= lower.size { return none }
-  top = upper[..upper.size - hairline.above]
-  bottom = lower[hairline.below..]
-  line = Line {
-    above: top[top.size - 1],
-    parts: [upper[top.size..], lower[..hairline.below]],
-    below: bottom[0],
-  }
-
-  if not line.all(row => line.wipes_out(row) or line.tint(row) > shade_tolerance) { return none }
-  if not line.all(row => line.is_wide(row)) { return none }
-
-  fit = compare(top, bottom)
-  is_hairline = match fit {
-    :too_thin | :unequal_widths(_, _) | :broken(_) => false
-    :blank => line.crosses_blank_space()
-    :continues(_) | :shifted(_, _) | :overlap(_, _) => {
-      allowed = allowed_change(try ordinary_in_artwork(top, bottom))
-      goes_on = fit is :overlap(_, _) or fit.strength() > 0
-      line.all(row => line.tint(row) > allowed or (goes_on and line.wipes_out(row)))
-    }
-  }
-
-  if is_hairline and not line.all(row => is_drawn_nearby(row, top, bottom)) { fit } else { none }
-}
-
-// A line that hides a break. It has no part in a join's score, so `examine` doesn't look for one.
-pub fn find_thin_line(upper: [Row], lower: [Row]) -> Band? {
-  // It's the whole blank band, and there's a break behind it.
-  claim if result is some(line) { 1 <= line.rows() <= 4 and is_whole_band(upper, lower, line) }
-
-  claim if result is some(line) {
-    examine(upper[..upper.size - line.above], lower[line.below..]).fit is :broken(_)
-  }
-
-  // Such a band is always found, unless each of its rows has a twin nearby.
-  claim every line: Band {
-    if 1 <= line.rows() <= 4 and is_whole_band(upper, lower, line) {
-      (over, under) = (upper[..upper.size - line.above], lower[line.below..])
-      result == line
-        or examine(over, under).fit is not :broken(_)
-        or every row in upper[over.size..] + lower[..line.below] {
-          has_twin_nearby(row, over, under)
-        }
-    }
-  }
-
-  above = upper.size - 1 - (try upper.find_last_where(row => not is_blank(row)))
-  below = try lower.find_where(row => not is_blank(row))
-  if not (1 <= above + below <= max_hairline_rows) { return none }
-
-  top = upper[..upper.size - above]
-  bottom = lower[below..]
-  if examine(top, bottom).fit is not :broken(_) { return none }
-
-  band = upper[top.size..] + lower[..below]
-  if band.all(row => is_drawn_nearby(row, top, bottom)) { none } else { Band { above, below } }
-}
-
-// The line's rows are blank, and each slice has artwork right behind them.
-pub spec fn is_whole_band(upper: [Row], lower: [Row], line: Band) -> Bool {
-  start = upper.size - line.above
-  start > 0
-    and line.below < lower.size
-    and not is_one_shade(upper[start - 1])
-    and not is_one_shade(lower[line.below])
-    and (every y in start..upper.size { is_one_shade(upper[y]) })
-    and every y in 0..line.below { is_one_shade(lower[y]) }
-}
-
-// How far from a line another like it makes the two a pattern.
-const pattern_rows = 32
-
-spec fn looks_like(row: [Gray], line: [Gray]) -> Bool {
-  every x in 0..min(row.size, line.size) { (Int(row[x]) - Int(line[x])).abs() <= shade_tolerance }
-}
-
-// From 1 to 4 rows look like the line, between two rows that don't.
-spec fn has_line_like(line: [Gray], rows: [Row]) -> Bool {
-  any start in 1..rows.size {
-    any end in start + 1..min(start + 5, rows.size) {
-      not looks_like(rows[start - 1], line)
-        and not looks_like(rows[end], line)
-        and every y in start..end { looks_like(rows[y], line) }
-    }
-  }
-}
-
-// A line just like this one is drawn within 32 rows, inside either slice.
-pub spec fn has_twin_nearby(line: [Gray], top: [Row], bottom: [Row]) -> Bool {
-  has_line_like(line, top.last_items(32)) or has_line_like(line, bottom.first_items(32))
-}
-
-// The paper between a screentone's dots is a thin line too, and so is a ruled line. But those come
-// round again inside a slice, where no cut could have left them.
-fn is_drawn_nearby(line: [Gray], top: [Row], bottom: [Row]) -> Bool {
-  claim if result { has_twin_nearby(line, top, bottom) }
-
-  [top.last_items(pattern_rows), bottom.first_items(pattern_rows)].any(side => {
-    bands = side.chunks_by(row => differs_visibly(row, line))
-    prove bands == side.chunks_by(row => not looks_like(row, line))
-    prove every at in 1..bands.size - 1 {
-      if bands[at].size <= 4 and looks_like(bands[at][0], line) { has_line_like(line, side) }
-    } by {
-      inner_band_is_a_line(side, line, at)
-    }
-
-    any at in 1..bands.size - 1 {
-      bands[at].size <= max_hairline_rows and not differs_visibly(bands[at][0], line)
-    }
-  })
-}
-
-// The rows that may be a hairline, from each slice, and the rows that touch them.
-type Line { above: [Gray], parts: [[Row]; 2], below: [Gray] }
-
-fn Line.all(self, holds: fn([Gray]) -> Bool) -> Bool {
-  @parts.all(part => part.all(row => holds(row)))
-}
-
-// How much lighter a row is than both sides, or darker than both.
-fn Line.tint(self, row: [Gray]) -> Int {
-  above = Int(brightness(@above))
-  below = Int(brightness(@below))
-  own = Int(brightness(row))
-  max(own - max(above, below), min(above, below) - own)
-}
-
-// A white line over sparse ink hardly changes the brightness, but it cuts every stroke.
-fn Line.wipes_out(self, row: [Gray]) -> Bool {
-  is_blank(row) and differs_visibly(row, @above) and differs_visibly(row, @below)
-}
-
-// A row that stands out in under half of its columns has a drawn stroke in it, such as a mouth.
-fn Line.is_wide(self, row: [Gray]) -> Bool {
-  claim result == cuts_across(row, @above, @below)
-
-  if is_blank(row) { return true }
-
-  var standing_out = 0
-  for x in 0..row.size {
-    nearest = min(distance(row[x], @above[x]), distance(row[x], @below[x]))
-    if nearest > shade_tolerance { standing_out += 1 }
-  }
-
-  2 * standing_out >= row.size
-}
-
-fn Line.crosses_blank_space(self) -> Bool {
-  is_blank(@above)
-    and is_blank(@below)
-    and distance(brightness(@above), brightness(@below)) <= shade_tolerance
-    and @all(row => is_blank(row) and @tint(row) > shade_tolerance)
-}
-
-fn differs_visibly(a: [Gray], b: [Gray]) -> Bool {
-  claim result == not looks_like(a, b)
-
-  any x in 0..a.size { distance(a[x], b[x]) > shade_tolerance }
 }
