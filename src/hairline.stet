@@ -9,7 +9,7 @@ import ./rows {
 import ./twin { is_drawn_nearby }
 
 // The rows that may be a hairline, from each slice, and the rows that touch them.
-type Line { above: [Gray], parts: [[Row]; 2], below: [Gray] }
+type Line { row_above: [Gray], parts: [[Row]; 2], row_below: [Gray] }
 
 fn Line.all(self, holds: fn([Gray]) -> Bool) -> Bool {
   @parts.all(part => part.all(row => holds(row)))
@@ -22,14 +22,19 @@ pub fn fit_across(upper: [Row], lower: [Row], hairline: Band) -> Fit? {
   top = upper[..upper.size - hairline.above]
   bottom = lower[hairline.below..]
   line = Line {
-    above: top[top.size - 1],
+    row_above: top[top.size - 1],
     parts: [upper[top.size..], lower[..hairline.below]],
-    below: bottom[0],
+    row_below: bottom[0],
   }
 
-  if not line.all(row => line.wipes_out(row) or line.tint(row) > shade_tolerance) { return none }
+  // A row that a reader couldn't see is no line. Nearly all rows stop here, so this comes first.
+  if not line.all(row => line.is_visible(row)) { return none }
+
+  // A short stroke, such as a mouth, makes its row visible too. But a repair mustn't remove that.
   if not line.all(row => line.is_wide(row)) { return none }
 
+  // In busy artwork, ordinary rows pass both those tests. So each row also has to change more than
+  // the rows nearby do, or else wipe out strokes that do go on behind it.
   fit = compare(top, bottom)
   is_hairline = match fit {
     :too_thin | :unequal_widths(_, _) | :broken(_) => false
@@ -44,17 +49,19 @@ pub fn fit_across(upper: [Row], lower: [Row], hairline: Band) -> Fit? {
   if is_hairline and not line.all(row => is_drawn_nearby(row, top, bottom)) { fit } else { none }
 }
 
+fn Line.is_visible(self, row: [Gray]) -> Bool { @wipes_out(row) or @tint(row) > shade_tolerance }
+
 // How much lighter a row is than both sides, or darker than both.
 fn Line.tint(self, row: [Gray]) -> Int {
-  above = Int(brightness(@above))
-  below = Int(brightness(@below))
+  above = Int(brightness(@row_above))
+  below = Int(brightness(@row_below))
   own = Int(brightness(row))
   max(own - max(above, below), min(above, below) - own)
 }
 
 // A white line over sparse ink hardly changes the brightness, but it cuts every stroke.
 fn Line.wipes_out(self, row: [Gray]) -> Bool {
-  is_blank(row) and differs_visibly(row, @above) and differs_visibly(row, @below)
+  is_blank(row) and differs_visibly(row, @row_above) and differs_visibly(row, @row_below)
 }
 
 // The row is blank, or else stands out from both of the others in at least half of its columns.
@@ -67,15 +74,14 @@ pub spec fn cuts_across(row: [Gray], above: [Gray], below: [Gray]) -> Bool {
   is_one_shade(row) or 2 * standing_out >= row.size
 }
 
-// A row that stands out in under half of its columns has a drawn stroke in it, such as a mouth.
 fn Line.is_wide(self, row: [Gray]) -> Bool {
-  claim result == cuts_across(row, @above, @below)
+  claim result == cuts_across(row, @row_above, @row_below)
 
   if is_blank(row) { return true }
 
   var standing_out = 0
   for x in 0..row.size {
-    nearest = min(distance(row[x], @above[x]), distance(row[x], @below[x]))
+    nearest = min(distance(row[x], @row_above[x]), distance(row[x], @row_below[x]))
     if nearest > shade_tolerance { standing_out += 1 }
   }
 
@@ -83,8 +89,8 @@ fn Line.is_wide(self, row: [Gray]) -> Bool {
 }
 
 fn Line.crosses_blank_space(self) -> Bool {
-  is_blank(@above)
-    and is_blank(@below)
-    and distance(brightness(@above), brightness(@below)) <= shade_tolerance
+  is_blank(@row_above)
+    and is_blank(@row_below)
+    and distance(brightness(@row_above), brightness(@row_below)) <= shade_tolerance
     and @all(row => is_blank(row) and @tint(row) > shade_tolerance)
 }

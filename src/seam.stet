@@ -63,18 +63,11 @@ pub fn examine(upper: [Row], lower: [Row]) -> Seam {
   }
 
   as_given = Seam { hairline: Band {}, fit: compare(upper, lower) }
-  if as_given.fit is :unequal_widths(_, _) { return as_given }
-
-  // No line could explain most overlaps, so those are spared the search for one.
-  if as_given.fit is :overlap(count, _)
-      and lower.slice(max_hairline_rows, count - max_hairline_rows) is some(middle)
-      and not are_featureless(middle) {
-    return as_given
+  match as_given.fit {
+    :unequal_widths(_, _) => as_given
+    :overlap(count, _) => find_hairline_alone(upper, lower, count) else as_given
+    else => find_hairline(upper, lower) else as_given
   }
-
-  lined = find_hairline(upper, lower) else return as_given
-  if as_given.fit is :overlap(count, _) and not lined.explains(lower[..count]) { return as_given }
-  lined
 }
 
 fn find_hairline(upper: [Row], lower: [Row]) -> Seam? {
@@ -88,12 +81,17 @@ fn find_hairline(upper: [Row], lower: [Row]) -> Seam? {
   none
 }
 
-// Whether the hairline is all that makes these rows end one slice and begin the next. A line across
-// a bare frame can match the panel's border, and then the rows between them match too.
-fn Seam.explains(self, repeated: [Row]) -> Bool {
-  if @fit is :overlap(_, _) { return false }
-  others = repeated.slice(@hairline.below, repeated.size - @hairline.above) else return false
-  are_featureless(others)
+// A hairline alone is one that's the only reason for `count` identical rows. A line across a bare
+// frame can match the panel's border, and then the featureless rows between them match too.
+fn find_hairline_alone(upper: [Row], lower: [Row], count: Size) -> Seam? {
+  // This spares most overlaps the slow search. It can't change the answer: no hairline reaches the
+  // middle rows, so they would be among `others` below, and fail the same test there.
+  middle = lower.slice(max_hairline_rows, count - max_hairline_rows)
+  if middle is some(rows) and not are_featureless(rows) { return none }
+
+  lined = try find_hairline(upper, lower)
+  others = try lower.slice(lined.hairline.below, count - lined.hairline.above)
+  if lined.fit is not :overlap(_, _) and are_featureless(others) { lined } else { none }
 }
 
 fn are_featureless(rows: [Row]) -> Bool { are_blank(rows) or rows.all(row => row == rows[0]) }
