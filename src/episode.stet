@@ -9,7 +9,7 @@ import ./grid { Grid, Row }
 import ./order { Advice, advise }
 import ./overlap { is_exact_overlap }
 import ./plan { is_sound }
-import ./repeats { is_background }
+import ./repeats { is_duplicate_to_report }
 import ./rows { is_one_shade }
 import ./seam { Seam, examine }
 import ./thin_line { find_thin_line, is_whole_band }
@@ -195,7 +195,7 @@ fn find_duplicates(slices: [Slice]) -> List<Duplicate> {
   var duplicates = List<Duplicate>()
   for again, slice in slices {
     first = slices[..again].find_where(earlier => earlier.grid == slice.grid) else continue
-    if not is_background(slice.grid.rows) { duplicates.push(Duplicate { first, again }) }
+    if is_duplicate_to_report(slice.grid.rows) { duplicates.push(Duplicate { first, again }) }
   }
 
   duplicates

@@ -1,7 +1,7 @@
 // Decides how one run of rows fits above another.
 import ./grid { Gray, Row }
 import ./overlap { identical_rows, is_exact_overlap }
-import ./repeats { repeated_artwork }
+import ./repeats { overlap_to_report }
 import ./rows {
   blurred, contrast, difference, distance, is_blank, is_one_shade, level, ordinary_change,
   ordinary_in_artwork, shade_tolerance,
@@ -58,7 +58,7 @@ pub fn compare(upper: [Row], lower: [Row]) -> Fit {
   }
 
   if upper[0].size != lower[0].size { return :unequal_widths(upper[0].size, lower[0].size) }
-  if repeated_artwork(upper, lower) is some(count) {
+  if overlap_to_report(upper, lower) is some(count) {
     return :overlap(count, trimmed_strength(upper, lower, count))
   }
 

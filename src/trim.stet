@@ -2,7 +2,7 @@
 import ./band { Band }
 import ./episode { Slice }
 import ./grid { Row }
-import ./repeats { is_panel_or_pattern, may_be_meant, repeats_beyond_its_copies }
+import ./kept_overlap { is_panel_or_pattern, repair_keeps_overlap, repeats_beyond_its_copies }
 import ./seam { Seam, examine }
 
 // A slice, by its position in the upload, keeps its rows `start..end`.
@@ -112,7 +112,7 @@ fn loss_at(upper: [Row], lower: [Row]) -> Band {
   Seam { hairline, fit } = examine(upper, lower)
   Band { above, below } = hairline
   (top, bottom) = (upper[..upper.size - above], lower[below..])
-  if fit is :overlap(count, _) and not may_be_meant(top, bottom, count) {
+  if fit is :overlap(count, _) and not repair_keeps_overlap(top, bottom, count) {
     return Band { above, below: below + count }
   }
 
