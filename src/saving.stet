@@ -60,7 +60,7 @@ fn add_episode(folder: Path, pictures: [Picture]) {
   _lock = wait_for_turn(folder)
   if first_taken(folder, pictures) is some(name) { fail io.error("{folder}/{name}", :exists) }
 
-  fill(folder, free_name(folder, ".pgm"), pictures)
+  fill(folder, free_marker_name(folder), pictures)
 }
 
 fn first_taken(folder: Path, pictures: [Picture]) -> Text? {
@@ -83,6 +83,12 @@ fn wait_for_turn(folder: Path) -> io.Lock? {
   io.lock("{folder}/") catch io.Error { reason: :unsupported, .. } { return none }
 }
 
+// The marker is named like a slice, so that the check reads it, and refuses it for being empty.
+fn free_marker_name(folder: Path) -> Text { free_name(folder, ".pgm") }
+
+// The draft holds each slice until it's whole, under an ending that the check passes over.
+fn free_draft_name(folder: Path) -> Text { free_name(folder, ".part") }
+
 // The usual name may be the editor's own file, or left by a repair that was stopped.
 fn free_name(folder: Path, ending: Str) -> Text {
   var name = "unfinished{ending}", number = 1
@@ -96,88 +102,96 @@ fn free_name(folder: Path, ending: Str) -> Text {
 
 fn has_name(folder: Path, name: Str) -> Bool { io.exists("{folder}/{name}") }
 
+// The names of a repair's own files in the folder.
+type Work { marker: Str, draft: Text, added: List<Text> = [] }
+
 fn fill(folder: Path, marker: Str, pictures: [Picture]) {
   // It only adds files to the folder, and removes none but those.
-  claim never uses files except [files.read, create_file, io.sync, add_file, remove_file, unmark]
-  claim before add_file(place, _, _) { place == folder }
+  claim never uses files except [files.read, create_file, io.sync, add_slice, remove_slice, unmark]
+  claim before add_slice(place, _, _) { place == folder }
   claim before create_file(place, _) { place == folder }
-  claim before remove_file(place, name) { add_file(place, name) returned _ }
+  claim before remove_slice(place, name) { add_slice(place, name) returned _ }
   claim before unmark(place, name) { name == marker and create_file(place, name) returned _ }
 
   // The marker comes before any slice, and stays until they're all saved or all removed.
-  claim before add_file(_, _, _) {
+  claim before add_slice(_, _, _) {
     create_file(folder, marker) returned _ and io.sync(folder) returned _ and unmark never called
   }
 
-  claim before remove_file(_, name) {
+  claim before remove_slice(_, name) {
     any picture in pictures { name == picture.name }
   }
 
   claim before unmark(_, _) {
-    (is_saved(folder, pictures) and remove_file never called) or is_removed(folder, pictures)
+    (is_saved(folder, pictures) and remove_slice never called) or is_removed(folder, pictures)
   }
 
   claim if succeeds {
     is_saved(folder, pictures) and unmark(folder, marker) returned _ and discard never called
   }
 
-  draft = free_name(folder, ".part")
+  var work = Work { marker, draft: free_draft_name(folder) }
   _ = create_file(folder, marker)
-  var added = List<Text>()
-  {
-    io.sync(folder)  // A power cut mustn't keep a slice and lose the marker.
-    for picture in pictures {
-      invariant every name in added {
-        add_file(folder, name) returned _ and any each in pictures { each.name == name }
-      }
-
-      invariant every add_file(_, name, _) returned _ { added.has(name) }
-      invariant add_file never failed
-
-      add_file(folder, picture.name, picture.contents, draft)
-      added.push(picture.name)
-    }
-
-    io.sync(folder)  // Nor may it lose a slice once the marker has gone.
-  } catch e {
-    // The first failure is the one to report. Whatever can't be removed stays marked, and so does a
-    // file that a failed rename may have left, unless it's known to be someone else's.
-    {
-      discard(folder, added)
-      is_clear = first_taken(folder, pictures) is none and not has_name(folder, draft)
-      if is_clear or e.reason is :exists { unmark(folder, marker) }
-    } catch _ {}
-
-    fail e
+  add_slices(folder, pictures, edit work) catch failure {
+    undo(folder, pictures, work, failure) catch _ {}  // The first failure is the one to report.
+    fail failure
   }
 
   unmark(folder, marker)
 }
 
 spec fn is_saved(folder: Path, pictures: [Picture]) -> Bool {
-  (every picture in pictures { add_file(folder, picture.name, picture.contents) returned _ })
-    and after add_file(_, _, _) returned _ { io.sync(folder) returned _ }
+  (every picture in pictures { add_slice(folder, picture.name, picture.contents) returned _ })
+    and after add_slice(_, _, _) returned _ { io.sync(folder) returned _ }
 }
 
 spec fn is_removed(folder: Path, pictures: [Picture]) -> Bool {
-  (every add_file(_, name, _) returned _ { remove_file(folder, name) returned _ })
-    and every add_file(_, _, _) failed failure {
+  (every add_slice(_, name, _) returned _ { remove_slice(folder, name) returned _ })
+    and every add_slice(_, _, _) failed failure {
       failure.reason is :exists
         or every picture in pictures { has_name(folder, picture.name) returned false }
     }
 }
 
+fn add_slices(folder: Path, pictures: [Picture], edit work: Work) {
+  proved require work.added.is_empty()
+
+  io.sync(folder)  // A power cut mustn't keep a slice and lose the marker.
+  for picture in pictures {
+    invariant every name in work.added {
+      add_slice(folder, name) returned _ and any each in pictures { each.name == name }
+    }
+
+    invariant every add_slice(_, name, _) returned _ { work.added.has(name) }
+    invariant add_slice never failed
+
+    add_slice(folder, picture.name, picture.contents, work.draft)
+    work.added.push(picture.name)
+  }
+
+  io.sync(folder)  // Nor may it lose a slice once the marker has gone.
+}
+
+// The marker goes last, so whatever can't be removed stays marked.
+fn undo(folder: Path, pictures: [Picture], work: Work, failure: io.Error) {
+  discard(folder, work.added)
+
+  // A failed rename may have left a file. But if it failed with `exists`, that's someone else's.
+  is_clear = first_taken(folder, pictures) is none and not has_name(folder, work.draft)
+  if is_clear or failure.reason is :exists { unmark(folder, work.marker) }
+}
+
 fn discard(folder: Path, added: [Text]) {
   for at, name in added {
-    invariant every removed in added[..at] { remove_file(folder, removed) returned _ }
+    invariant every removed in added[..at] { remove_slice(folder, removed) returned _ }
 
-    remove_file(folder, name)
+    remove_slice(folder, name)
   }
 }
 
 // The file appears whole or not at all. `io.save_new` would do that too, but it may remove a hidden
 // draft that was there before.
-fn add_file(folder: Path, name: Str, contents: [u8], draft: Str) {
+fn add_slice(folder: Path, name: Str, contents: [u8], draft: Str) {
   // It can't replace a file, and it moves or removes only its own draft.
   claim never uses files except [
     files.read,
@@ -222,10 +236,6 @@ fn rename_draft(folder: Path, draft: Str, name: Str) {
   io.rename_new("{folder}/{draft}", "{folder}/{name}", durable: false)
 }
 
-fn remove_draft(folder: Path, draft: Str) { io.remove("{folder}/{draft}") }
-
-fn unmark(folder: Path, marker: Str) { io.remove("{folder}/{marker}") }
-
 // This has created nothing if it fails, so a repair knows which files are its own.
 fn create_file(folder: Path, name: Str) -> io.File {
   // It can't open or replace a file that's already there.
@@ -234,4 +244,10 @@ fn create_file(folder: Path, name: Str) -> io.File {
   io.create_new("{folder}/{name}", none)
 }
 
-fn remove_file(folder: Path, name: Str) { io.remove("{folder}/{name}") }
+// These three do the same, but a slice, the draft and the marker each have their own rule for when
+// they may be removed. The claims on `fill` and `add_slice` tell them apart by the function's name.
+fn remove_slice(folder: Path, name: Str) { io.remove("{folder}/{name}") }
+
+fn remove_draft(folder: Path, draft: Str) { io.remove("{folder}/{draft}") }
+
+fn unmark(folder: Path, marker: Str) { io.remove("{folder}/{marker}") }
