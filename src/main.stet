@@ -9,7 +9,7 @@ import ./episode { Slice }
 import ./file_names { slice_names, unconverted_names }
 import ./repair { repair_of }
 import ./report
-import ./saving { is_folder, save_episode }
+import ./saving { refuse_file_or_link, save_episode }
 
 // Checks the joins between the slices of a vertical comic.
 // Exits with 0 if nothing is suspect, 1 if something is, and 2 if the check or repair couldn't be
@@ -129,7 +129,9 @@ fn repair_into(folder: Path, name: Str, files: [cli.File], keeps_order: Bool) {
 
   claim before io.write_stdout(_) { save_episode returned _ }
 
-  if io.exists(folder) and not is_folder(folder) { fail io.error(folder, :exists) }
+  // Saving would refuse these too, but only after all the work, and after any trouble with the
+  // slices.
+  refuse_file_or_link(folder)
 
   slices = read_operands(files)
   repair = repair_of(slices, keeps_order) else {

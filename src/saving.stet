@@ -8,7 +8,12 @@ import io
 import ./repair { Picture }
 
 // A link doesn't count, wherever it leads.
-pub fn is_folder(path: Path) -> Bool { io.stat_no_follow(path)?.kind == :folder }
+fn is_folder(path: Path) -> Bool { io.stat_no_follow(path)?.kind == :folder }
+
+// Fails with `exists` if a file or a link is at `folder`. It writes nothing.
+pub fn refuse_file_or_link(folder: Path) {
+  if io.exists(folder) and not is_folder(folder) { fail io.error(folder, :exists) }
+}
 
 // Fails with `exists` if a file or a link is at `folder`, or if a picture's name is taken.
 pub fn save_episode(folder: Path, pictures: [Picture]) {
@@ -43,7 +48,8 @@ pub fn save_episode(folder: Path, pictures: [Picture]) {
   }
 }
 
-// Returns whether this call made the folder.
+// Returns whether this call made the folder. Making it refuses a file or a link again, since one
+// may have appeared after `refuse_file_or_link` looked.
 fn make_if_missing(folder: Path) -> Bool {
   if is_folder(folder) { return false }
 

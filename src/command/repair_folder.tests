@@ -157,6 +157,7 @@ test "a file at the folder's name is refused" with scenarios {
     write_swapped_episode()
     expect_refusal("--repair ep/1.pgm ep", "ep/1.pgm: already exists")
     expect_refusal("--repair ep/1.pgm/ ep", "ep/1.pgm: already exists")
+    expect_refusal("--repair ep/1.pgm absent", "ep/1.pgm: already exists")
   })
 }
 
