@@ -10,6 +10,7 @@ import ./file_names { slice_names, unconverted_names }
 import ./repair { repair_of }
 import ./report
 import ./saving { refuse_file_or_link, save_episode }
+import ./shown_paths
 
 // Checks the joins between the slices of a vertical comic.
 // Exits with 0 if nothing is suspect, 1 if something is, and 2 if the check or repair couldn't be
@@ -55,11 +56,10 @@ fn read_operand(file: cli.File) -> List<Slice> {
   path = file.path()
   if io.stat(path)?.kind != :folder { return [read_slice(path, file.text())] }
 
-  folder = file.text().trim_suffix("/")
   listing = io.list_names(path)
   if first_unconverted(path, listing) is some(name) {
     advice = "this looks like a slice, so convert it to PGM or move it out of the folder"
-    fail Trouble { message: "{folder}/{name}: {advice}" }
+    fail Trouble { message: "{shown_paths.file_in(file.text(), name)}: {advice}" }
   }
 
   names = slice_names(listing)
@@ -67,7 +67,7 @@ fn read_operand(file: cli.File) -> List<Slice> {
     fail Trouble { message: "{file.text()}: there are no .pgm or .txt slices" }
   }
 
-  names.map(name => read_slice("{path}/{name}", "{folder}/{name}"))
+  names.map(name => read_slice("{path}/{name}", shown_paths.file_in(file.text(), name)))
 }
 
 fn read_operands(files: [cli.File]) -> List<Slice> {
@@ -154,12 +154,10 @@ fn run(options: Options) -> u8 {
   claim if succeeds { check.calls.size == 1 and check returned result }
 
   folder = options.repair else return check(options.slices)
-  trimmed = folder.text().trim_end_chars("/")
-  name = if trimmed.is_empty() { "/" } else { trimmed }
+  name = shown_paths.folder(folder.text())
   repair_into(folder.path(), name, options.slices, options.keep_order) catch io.Error(e) {
     if e.reason is not :exists { fail Trouble { message: e.unquoted() } }
-    taken = e.path.replace("//", "/").trim_end_chars("/")  // FOLDER may have a final slash.
-    fail Trouble { message: "{taken}: already exists" }
+    fail Trouble { message: "{shown_paths.taken(e.path)}: already exists" }
   }
 
   check([folder])
