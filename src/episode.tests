@@ -1,6 +1,7 @@
 import random
 import ./drawing { artwork, flat, hatched, slices_of }
 import ./grid { Row }
+import ./order { Rival }
 
 type Scramble = sorted_as_text | one_stray | shuffled
 
@@ -58,7 +59,7 @@ test "names are counted as they're printed" {
     Slice { name: "\n3", grid: Grid { rows: first[17..] } },
   ]
 
-  expect inspect(upload).advice.rival == :by_name([0, 3, 4, 1, 2])
+  expect inspect(upload).advice.rival == Rival { kind: :by_name, order: [0, 3, 4, 1, 2] }
 }
 
 // Cuts a sound episode at random.

@@ -75,10 +75,10 @@ pub spec fn fit_best(evidence: Evidence, upper: Int, lower: Int) -> Bool {
 fn Evidence.is_clear_match(self, upper: Size, lower: Size) -> Bool {
   claim result == fit_best(self, upper, lower)
 
-  rival_limit = @strengths[upper][lower] - margin
+  limit_for_others = @strengths[upper][lower] - margin
   @strengths[upper][lower] >= convincing and every other in 0..@slice_count() {
-    (other == lower or @strengths[upper][other] <= rival_limit)
-      and (other == upper or @strengths[other][lower] <= rival_limit)
+    (other == lower or @strengths[upper][other] <= limit_for_others)
+      and (other == upper or @strengths[other][lower] <= limit_for_others)
   }
 }
 

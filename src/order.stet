@@ -4,8 +4,8 @@
 // the upload. Where that leaves a choice, the slices are left alone. The same goes if their names
 // give another order that fits about as well, or the upload read backwards does, since the upload
 // itself may be scrambled.
-import ./evidence { Chain, Evidence, fit_best, is_well_linked, margin }
-import ./plan { Move, Plan, is_sound, score }
+import ./evidence { Chain, Evidence, fit_best, is_well_linked }
+import ./plan { Move, Plan, is_same_or_clearly_beaten, is_sound }
 
 // The artwork of `upper` goes on in `lower`.
 pub data Link { upper: Size, lower: Size }
@@ -16,7 +16,9 @@ pub spec fn is_better_fit(evidence: Evidence, link: Link) -> Bool {
 }
 
 // An order that fits about as well as the one that would be suggested, or better.
-pub type Rival = by_name(List<Size>) | backwards(List<Size>)
+pub data Rival { kind: RivalKind, order: List<Size> }
+
+pub type RivalKind = by_name | backwards
 
 // `unsettled` has the links that the plan leaves apart. There's a `rival` if that's why there's no
 // plan.
@@ -30,33 +32,23 @@ pub fn advise(evidence: Evidence, by_name: [Size]) -> Advice {
   claim every link in result.unsettled { is_better_fit(evidence, link) }
 
   // A suggested order is the names' own or clearly beats it, unless they only repeat the upload.
+  spec upload = range_list(0, evidence.strengths.size)
   claim if result.plan is some(plan) {
-    by_name == plan.order
-      or by_name == range_list(0, evidence.strengths.size)
-      or score(evidence, by_name) + margin <= score(evidence, plan.order)
+    by_name == upload or is_same_or_clearly_beaten(evidence, by_name, plan)
   }
 
   // It's also the upload read backwards, or clearly beats that.
-  spec last_to_first = Plan.as_uploaded(evidence.strengths.size).order.reversed()
-  claim if result.plan is some(plan) {
-    last_to_first == plan.order
-      or score(evidence, last_to_first) + margin <= score(evidence, plan.order)
-  }
+  spec backwards = upload.reversed()
+  claim if result.plan is some(plan) { is_same_or_clearly_beaten(evidence, backwards, plan) }
 
   // Neither order ever causes a move, or blocks an order that's the same or clearly beats it.
   claim result.plan is none or result.plan == advise_by_artwork(evidence).plan
   claim if advise_by_artwork(evidence).plan is some(plan) {
-    names_allow = by_name == plan.order
-      or by_name == range_list(0, evidence.strengths.size)
-      or score(evidence, by_name) + margin <= score(evidence, plan.order)
-    backwards_allows = last_to_first == plan.order
-      or score(evidence, last_to_first) + margin <= score(evidence, plan.order)
-
     // The order that blocks the plan is given. If both do, that's the names'.
-    if not names_allow {
-      result.rival is some(:by_name(order)) and order == by_name
-    } else if not backwards_allows {
-      result.rival is some(:backwards(order)) and order == last_to_first
+    if by_name != upload and not is_same_or_clearly_beaten(evidence, by_name, plan) {
+      result.rival is some(rival) and rival.kind == :by_name and rival.order == by_name
+    } else if not is_same_or_clearly_beaten(evidence, backwards, plan) {
+      result.rival is some(rival) and rival.kind == :backwards and rival.order == backwards
     } else {
       result.plan == plan and result.rival is none
     }
@@ -75,10 +67,14 @@ pub fn advise(evidence: Evidence, by_name: [Size]) -> Advice {
 
 fn find_rival(evidence: Evidence, plan: Plan, by_name: [Size]) -> Rival? {
   upload = Plan.as_uploaded(evidence.slice_count()).order
-  if by_name != upload and plan.has_rival_in(evidence, by_name) { return :by_name(copy by_name) }
+  if by_name != upload and plan.has_rival_in(evidence, by_name) {
+    return Rival { kind: :by_name, order: by_name }
+  }
 
   backwards = upload.reversed()
-  if plan.has_rival_in(evidence, backwards) { :backwards(backwards) } else { none }
+  if plan.has_rival_in(evidence, backwards) { return Rival { kind: :backwards, order: backwards } }
+
+  none
 }
 
 fn advise_by_artwork(evidence: Evidence) -> Advice {

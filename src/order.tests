@@ -1,5 +1,6 @@
 import random
 import ./drawing { fitting }
+import ./evidence { margin }
 import ./fit { Strength }
 
 // Each letter is a slice, whose artwork goes on in the next letter of the alphabet.
@@ -100,15 +101,17 @@ test "the names' order holds up a move unless it's worse by the margin" {
   // Swapping slices 1 and 2 scores 120. The names' order scores 80, and whatever 0 does below 3.
   swap: List<(Size, Size, Strength)> = [(0, 2, 40), (2, 1, 40), (1, 3, 40)]
   expect advise(fitting(4, swap + [(3, 0, 25)]), [2, 1, 3, 0]).plan?.order == [0, 2, 1, 3]
-  expect advise(fitting(4, swap + [(3, 0, 26)]), [2, 1, 3, 0]).rival == :by_name([2, 1, 3, 0])
-  expect advise(fitting(4, swap + [(3, 0, 60)]), [2, 1, 3, 0]).rival == :by_name([2, 1, 3, 0])
+  expect advise(fitting(4, swap + [(3, 0, 26)]), [2, 1, 3, 0]).rival
+    == Rival { kind: :by_name, order: [2, 1, 3, 0] }
+  expect advise(fitting(4, swap + [(3, 0, 60)]), [2, 1, 3, 0]).rival
+    == Rival { kind: :by_name, order: [2, 1, 3, 0] }
 }
 
 test "a rival order holds up every part, and all their better fits are listed" {
   expect advise(evidence_for("abxcdmonp"), [5, 7, 6, 8, 0, 1, 2, 3, 4]) == Advice {
     plan: none,
     unsettled: [(1, 3), (5, 7), (7, 6), (6, 8)].map(((upper, lower)) => Link { upper, lower }),
-    rival: :by_name([5, 7, 6, 8, 0, 1, 2, 3, 4]),
+    rival: Rival { kind: :by_name, order: [5, 7, 6, 8, 0, 1, 2, 3, 4] },
   }
 }
 
@@ -120,7 +123,7 @@ test "the upload read backwards holds up a move unless it's worse by the margin"
   expect advise(fitting(4, swap + [(1, 0, 26), (3, 2, each(0, 25))]), by_name) == Advice {
     plan: none,
     unsettled: [Link { upper: 0, lower: 2 }, Link { upper: 2, lower: 1 }],
-    rival: :backwards([3, 2, 1, 0]),
+    rival: Rival { kind: :backwards, order: [3, 2, 1, 0] },
   }
 }
 
@@ -129,8 +132,9 @@ test "the upload read backwards is suggested if that's the artwork's own order" 
 }
 
 test "the names' order is the one that's given if both would hold up a move" {
-  expect advice_for("bayx").rival == :backwards([3, 2, 1, 0])
-  expect advise(evidence_for("bayx"), [3, 2, 1, 0]).rival == :by_name([3, 2, 1, 0])
+  expect advice_for("bayx").rival == Rival { kind: :backwards, order: [3, 2, 1, 0] }
+  expect advise(evidence_for("bayx"), [3, 2, 1, 0]).rival
+    == Rival { kind: :by_name, order: [3, 2, 1, 0] }
 }
 
 test "names change nothing where the artwork suggests no order" (seed: u16) {

@@ -16,7 +16,7 @@ pub spec fn score(evidence: Evidence, order: [Size]) -> Int {
 }
 
 // Put anywhere else, the slices at `start..end` would leave the joins worse by the margin or more.
-spec fn has_no_rival(evidence: Evidence, order: [Size], start: Int, end: Int) -> Bool {
+spec fn beats_other_positions(evidence: Evidence, order: [Size], start: Int, end: Int) -> Bool {
   rest = order[..start] + order[end..]
   every to in 0..=rest.size {
     to == start
@@ -27,8 +27,8 @@ spec fn has_no_rival(evidence: Evidence, order: [Size], start: Int, end: Int) ->
 
 spec fn is_sound_move(evidence: Evidence, order: [Size], move: Move) -> Bool {
   move.start < move.end <= order.size
-    and has_no_rival(evidence, order, move.start, move.end)
-    and every at in move.start..move.end { has_no_rival(evidence, order, at, at + 1) }
+    and beats_other_positions(evidence, order, move.start, move.end)
+    and every at in move.start..move.end { beats_other_positions(evidence, order, at, at + 1) }
 }
 
 // Two slices trade places only if one of them is in a move.
@@ -114,7 +114,7 @@ pub proof fn moves_rest_on_artwork(evidence: Evidence, plan: Plan, move: Move, a
   order = plan.order
   (above, slice, below) = (order[..at], order[at..at + 1], order[at + 1..])
   rest = above + below
-  prove has_no_rival(evidence, order, at, at + 1)
+  prove beats_other_positions(evidence, order, at, at + 1)
   prove order == above + slice + below
   score_of_joined(evidence, above, slice)
   score_of_joined(evidence, above + slice, below)
@@ -224,7 +224,7 @@ fn is_clear_move(evidence: Evidence, order: [Size], move: Move) -> Bool {
 
 fn is_best_place(evidence: Evidence, order: [Size], start: Size, end: Size) -> Bool {
   require start <= end <= order.size
-  claim result == has_no_rival(evidence, order, start, end)
+  claim result == beats_other_positions(evidence, order, start, end)
 
   here = total(evidence, order)
   rest = order[..start] + order[end..]
@@ -233,8 +233,14 @@ fn is_best_place(evidence: Evidence, order: [Size], start: Size, end: Size) -> B
   }
 }
 
-// Whether another order's joins, added up, score about as well as the plan's, or better.
+pub spec fn is_same_or_clearly_beaten(evidence: Evidence, other: [Size], plan: Plan) -> Bool {
+  other == plan.order or score(evidence, other) + margin <= score(evidence, plan.order)
+}
+
+// A rival is another order, whose joins score about as well as the plan's, or better.
 pub fn Plan.has_rival_in(self, evidence: Evidence, other: [Size]) -> Bool {
+  claim result == not is_same_or_clearly_beaten(evidence, other, self)
+
   other != @order and total(evidence, other) + margin > total(evidence, @order)
 }
 

@@ -6,9 +6,9 @@ fn one_move() -> Plan {
 }
 
 test "a move has to beat every other position by the margin" {
-  rival = each((1, 3), (2, 3), (3, 0), (3, 2))
-  expect one_move().is_justified(fitting(4, [(0, 3, 80), (rival.0, rival.1, 65)]))
-  expect not one_move().is_justified(fitting(4, [(0, 3, 80), (rival.0, rival.1, 66)]))
+  other = each((1, 3), (2, 3), (3, 0), (3, 2))
+  expect one_move().is_justified(fitting(4, [(0, 3, 80), (other.0, other.1, 65)]))
+  expect not one_move().is_justified(fitting(4, [(0, 3, 80), (other.0, other.1, 66)]))
 }
 
 test "a move has to gain more than the join that it splits" {

@@ -228,16 +228,14 @@ fn unsettled(names: [Text], links: [Link]) -> List<Text> {
 }
 
 fn rival_order(names: [Text], rival: Rival) -> List<Text> {
-  claim match rival {
-    :by_name(order) | :backwards(order) => result[1..] == order.map(slice => "  {names[slice]}")
+  claim result[1..] == rival.order.map(slice => "  {names[slice]}")
+
+  subject = match rival.kind {
+    :by_name => "The names' counting order"
+    :backwards => "The upload read backwards"
   }
 
-  (subject, slices) = match rival {
-    :by_name(order) => ("The names' counting order", order)
-    :backwards(order) => ("The upload read backwards", order)
-  }
-
-  headed("{subject} fits about as well or better", slices.map(slice => names[slice]))
+  headed("{subject} fits about as well or better", rival.order.map(slice => names[slice]))
 }
 
 fn headed(heading: Str, items: [Text]) -> List<Text> {
