@@ -13,6 +13,12 @@ const convincing = 30
 // Slices are numbered in the order of the upload. `strengths[a][b]` is for b directly below a.
 pub data Evidence { strengths: List<List<Strength>> }
 
+pub fn upload_order(slice_count: Size) -> List<Size> {
+  claim result == range_list(0, slice_count)
+
+  List.filled_by(slice_count, slice => slice)
+}
+
 pub fn gather(slices: [[Row]]) -> Evidence {
   require every slice in slices { slice.size > 0 }
 
@@ -131,7 +137,7 @@ pub fn Evidence.chains(self) -> List<Chain> {
   claim every chain in result { is_well_linked(self, chain) }
 
   followers = @followers()
-  slices: List<Size> = List.filled_by(followers.size, slice => slice)
+  slices = upload_order(followers.size)
   heads = slices.sorted_by(lower => {
     if followers.find(lower) is some(upper) { min(@strengths[upper][lower], convincing) } else { 0 }
   })

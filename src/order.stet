@@ -4,7 +4,7 @@
 // the upload. Where that leaves a choice, the slices are left alone. The same goes if their names
 // give another order that fits about as well, or the upload read backwards does, since the upload
 // itself may be scrambled.
-import ./evidence { Chain, Evidence, fit_best, is_well_linked }
+import ./evidence { Chain, Evidence, fit_best, is_well_linked, upload_order }
 import ./plan { Move, Plan, is_same_or_clearly_beaten, is_sound }
 
 // The artwork of `upper` goes on in `lower`.
@@ -66,7 +66,7 @@ pub fn advise(evidence: Evidence, by_name: [Size]) -> Advice {
 }
 
 fn find_rival(evidence: Evidence, plan: Plan, by_name: [Size]) -> Rival? {
-  upload = Plan.as_uploaded(evidence.slice_count()).order
+  upload = upload_order(evidence.slice_count())
   if by_name != upload and plan.has_rival_in(evidence, by_name) {
     return Rival { kind: :by_name, order: by_name }
   }

@@ -16,9 +16,7 @@ fn evidence_for(upload: Str) -> Evidence {
 }
 
 // The advice when the slices' names count up in the order of the upload.
-fn advice_for(upload: Str) -> Advice {
-  advise(evidence_for(upload), Plan.as_uploaded(upload.size).order)
-}
+fn advice_for(upload: Str) -> Advice { advise(evidence_for(upload), upload_order(upload.size)) }
 
 fn likely(upload: Str) -> Text? {
   plan = try advice_for(upload).plan
@@ -82,7 +80,7 @@ test "making the moves one by one gives the likely order" (seed: u16) {
   rng.shuffle(edit letters)
   plan = advice_for(try letters.into_text()).plan else return
 
-  var order = Plan.as_uploaded(10).order
+  var order = upload_order(10)
   for move in plan.moves {
     moved = plan.order[move.start..move.end]
     order.retain(slice => not moved.has(slice))
@@ -139,7 +137,7 @@ test "the names' order is the one that's given if both would hold up a move" {
 
 test "names change nothing where the artwork suggests no order" (seed: u16) {
   upload = each("abxy", "axyb")
-  var by_name = Plan.as_uploaded(4).order, rng = random.new(seed)
+  var by_name = upload_order(4), rng = random.new(seed)
   rng.shuffle(edit by_name)
   expect advise(evidence_for(upload), by_name) == advice_for(upload)
 }
@@ -148,7 +146,7 @@ test "one stray never gets a wrong order, though it lands on joins that score a 
   seed: u16,
 ) {
   var rng = random.new(seed)
-  as_uploaded = Plan.as_uploaded(10).order
+  as_uploaded = upload_order(10)
   for _ in 0..20 {
     // Each true join is clear, weak or at blank space. `upload` has each slice's true position.
     joins: List<Strength> = List.filled_by(10, _ => [60, 60, rng.between(1, 29), 0][rng.below(4)])
@@ -179,7 +177,7 @@ fn best_below(strengths: [List<Strength>], upper: Size) -> Size? {
 }
 
 test "a better fit is listed exactly when the order leaves it apart" (seed: u16) {
-  var rng = random.new(seed), by_name = Plan.as_uploaded(8).order, reading = copy by_name
+  var rng = random.new(seed), by_name = upload_order(8), reading = copy by_name
   for _ in 0..20 {
     // Artwork only goes on further down the true order, so it has no loops.
     reading.sort()
@@ -200,7 +198,7 @@ test "a better fit is listed exactly when the order leaves it apart" (seed: u16)
     advice = advise(evidence, by_name)
     expect advice.rival is none or not advice.unsettled.is_empty()
 
-    order = (advice.plan else Plan.as_uploaded(8)).order
+    order = advice.plan?.order else upload_order(8)
     var apart = List<Link>()
     for at, upper in order {
       lower = best_below(evidence.strengths, upper) else continue

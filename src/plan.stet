@@ -1,5 +1,5 @@
 // A suggested order, and the check that it has to pass before the editor sees it.
-import ./evidence { Evidence, margin, strength }
+import ./evidence { Evidence, margin, strength, upload_order }
 
 // Slices that move together. They end up at positions `start..end` of the new order.
 pub data Move { start: Size, end: Size }
@@ -7,7 +7,7 @@ pub data Move { start: Size, end: Size }
 pub data Plan { order: List<Size>, moves: List<Move> }
 
 pub fn Plan.as_uploaded(slice_count: Size) -> Plan {
-  Plan { order: List.filled_by(slice_count, slice => slice), moves: [] }
+  Plan { order: upload_order(slice_count), moves: [] }
 }
 
 // The strengths of all the joins in an order, added up.
@@ -93,14 +93,14 @@ spec fn every_part_gains(evidence: Evidence, order: [Size]) -> Bool {
 
 pub spec fn is_sound(evidence: Evidence, plan: Plan) -> Bool {
   count = evidence.strengths.size
-  uploaded_score = range_list(1, count).sum(slice => strength(evidence, slice - 1, slice))
+  upload = range_list(0, count)
   plan.order.size == count
     and (every slice in 0..count { plan.order.count(each => each == slice) == 1 })
-    and score(evidence, plan.order) > uploaded_score
+    and score(evidence, plan.order) > score(evidence, upload)
     and every_part_gains(evidence, plan.order)
     and lists_every_move(plan)
     and (every move in plan.moves { is_sound_move(evidence, plan.order, move) })
-    and after_moves(Plan.as_uploaded(count).order, plan.order, plan.moves) == plan.order
+    and after_moves(upload, plan.order, plan.moves) == plan.order
 }
 
 // The editor is never told to move a slice that fits neither of its new neighbors, such as one that
@@ -154,13 +154,14 @@ pub fn Plan.is_justified(self, evidence: Evidence) -> Bool {
   claim result == is_sound(evidence, self)
 
   count = evidence.slice_count()
+  upload = upload_order(count)
   @order.size == count
     and (every slice in 0..count { @order.count(each => each == slice) == 1 })
-    and total(evidence, @order) > total(evidence, Plan.as_uploaded(count).order)
+    and total(evidence, @order) > total(evidence, upload)
     and gains_in_every_part(evidence, @order)
     and @leaves_the_rest_in_order()
     and @moves.all(move => is_clear_move(evidence, @order, move))
-    and @make_moves(Plan.as_uploaded(count).order) == @order
+    and @make_moves(upload) == @order
 }
 
 fn Plan.make_moves(self, upload: [Size]) -> List<Size> {

@@ -2,8 +2,8 @@
 import printf
 import ./encode { encode }
 import ./episode { Slice, inspect }
+import ./evidence { upload_order }
 import ./grid { Grid }
-import ./plan { Plan }
 import ./trim { Cut, trim }
 
 // There's a cut for every slice, in the order that's used.
@@ -18,7 +18,7 @@ pub fn repair_of(slices: [Slice], keeps_order: Bool) -> Repair? {
     if not keeps_order and inspect(slices).advice.plan is some(plan) {
       repair.is_reordered and repair.cuts == trim(slices, plan.order)
     } else {
-      not repair.is_reordered and repair.cuts == trim(slices, Plan.as_uploaded(slices.size).order)
+      not repair.is_reordered and repair.cuts == trim(slices, upload_order(slices.size))
     }
   }
 
@@ -37,7 +37,7 @@ pub fn repair_of(slices: [Slice], keeps_order: Bool) -> Repair? {
     }
   }
 
-  Repair { is_reordered: false, cuts: trim(slices, Plan.as_uploaded(slices.size).order) }
+  Repair { is_reordered: false, cuts: trim(slices, upload_order(slices.size)) }
 }
 
 pub fn Repair.pictures(self, slices: [Slice]) -> List<Picture> {

@@ -1,10 +1,11 @@
 import random
 import ./drawing { artwork, bare_frame, flat, hatched, slices_of, slid, width }
+import ./evidence { upload_order }
 import ./grid { white }
 
 // The rows that are left of each picture, in the given order.
 fn trimmed(pictures: [List<Row>]) -> List<List<Row>> {
-  cuts = trim(slices_of(pictures), List.filled_by(pictures.size, at => at))
+  cuts = trim(slices_of(pictures), upload_order(pictures.size))
   cuts.map(cut => copy pictures[cut.slice][cut.start..cut.end])
 }
 
