@@ -3,8 +3,8 @@ part proofs/episode
 
 import printf
 import ./band { Band }
+import ./counting { counting_order }
 import ./evidence
-import ./file_names { counting_order }
 import ./grid { Grid, Row }
 import ./order { Advice, advise }
 import ./overlap { is_exact_overlap }

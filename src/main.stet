@@ -6,7 +6,7 @@ import io
 import system
 import ./decode { decode }
 import ./episode { Slice }
-import ./file_names { slice_names, unconverted_names }
+import ./folder_files { slice_names, unconverted_names }
 import ./repair { repair_of }
 import ./report
 import ./saving { refuse_file_or_link, save_episode }

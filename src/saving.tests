@@ -1,6 +1,6 @@
 import system { FakeDisk }
 import ./decode { decode }
-import ./file_names { slice_names }
+import ./folder_files { slice_names }
 
 with Fs, Disk, FileInfo, FileControl = FakeDisk.new()
 

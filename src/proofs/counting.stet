@@ -1,5 +1,5 @@
 // Why padding numbers with zeros sorts them by value.
-part of file_names
+part of counting
 
 spec fn padded_run(run: [u8], digits: Int) -> List<u8> {
   if is_number(run) { repeated_byte('0', digits - run.size) + run } else { run }
