@@ -1,34 +1,19 @@
 # seams
 
-Checks the joins between the slices of a vertical comic. It lists the suspect joins with their pixel
-positions, and gives a likely order where the artwork settles one. It can also repair the episode,
-into a folder that needn't be new.
+A vertical comic is uploaded as dozens of slices, which readers scroll through as one tall picture.
+`seams` is a command that helps an editor check an episode before it goes out. It compares the pixels
+at each join between two slices, and finds strips that are missing, repeated, shifted or out of order,
+and hairline borders that were left on a slice. It can also write a repaired copy of the episode.
 
-## Running it
+## Checking an episode
+
+Run these commands in the project's top folder. They build the program, and check the small episode in
+the folder example.
 
     stet build -o tmp/seams
     tmp/seams example
 
-Name the slices from top to bottom, or name a folder, whose .pgm and .txt files are taken in
-counting order (2 before 10). A slice is a PGM picture (P2 or P5), or text with one row of gray
-values from 0 to 255 on each line. Convert PNG and JPEG files to PGM first.
-
-Counting order compares names without all their final .pgm, .txt, .png, .jpg and .jpeg endings, in any
-case. So a name comes before a longer one that begins with it, as 2.txt does before 2.5.txt.
-
-A folder with an unconverted slice is refused, and the first one in counting order is named. That's a
-visible .png, .jpg or .jpeg file whose name no slice in the folder has, though some slice's name
-differs from it only in the values of its numbers. Names are compared without their case, leading
-zeros or any of those five endings, so P02.png.pgm is p2. Covers, and originals beside their
-conversions, are passed over. Slices that are named one by one are checked whatever lies beside them.
-
-A file that was cut short is refused, as far as it can show that. In a PGM picture, any lost pixel
-shows. A P2 or text file is also refused if it stops right at a number that could have had another
-digit, such as 25, so end each file with a line break. But text doesn't state its size. If it's cut
-at a row's end, between the numbers of its first row, or after the first 0 of a zero-padded number
-that's in the first row or ends a row, it passes for a smaller slice. Use PGM where that matters.
-
-The example prints:
+The check prints this report:
 
 ```
 6 slices, 51 px tall. 5 suspect joins. Some slices fit better elsewhere.
@@ -63,57 +48,31 @@ Likely order (as uploaded, wherever the artwork doesn't say)
   example/6.txt
 ```
 
+In this episode, slice 2 repeats the last two rows of slice 1, and slice 5 ends in a stray line. Slices
+3 and 4 are swapped, which causes all three breaks.
+
 Positions count from 0, at the top left of the whole picture as it was uploaded, and a range includes
 both ends. The exit code is 0 if nothing is suspect, 1 if something is, and 2 if the check couldn't
 be made.
 
-| Finding | Meaning |
-|-|-|
-| break | The change across the join is more than twice the ordinary row-to-row change nearby. |
-| overlap | The same rows end one slice and begin the next. |
-| shift | The artwork continues, but to one side. |
-| hairline | A line of up to 4 px cuts across a picture that goes on behind it. |
-| thin line | From 1 to 4 blank rows touch the join, and without them it would be a break. |
-| width | The two slices have different widths. |
-| repeated slice | Two slices, anywhere in the episode, have the same pixels. |
+You can also name the slices one by one, from top to bottom:
 
-Each row of a hairline is blank, or else differs by more than 8 gray levels, in at least half of its
-columns, from both the row above the line and the row below it. Any other line is artwork, such as a
-mouth. Its join is judged with those rows in, so it may be a break.
+    tmp/seams example/2.txt example/4.txt example/3.txt
 
-A line across a bare frame can match the panel's border, and then the rows between them match too. So
-where the identical rows are only a line at the cut and other rows that are all blank or all identical,
-and that line would otherwise be a hairline with no overlap behind it, it's a hairline alone.
+```
+3 slices, 24 px tall. No suspect joins.
+```
 
-A join that touches blank space says nothing about the order, even if it has a thin line. Artwork that
-stops dead there isn't suspect, since a panel may end at a cut. So a strip that's missing there is only
-found behind a thin line, and the report names the other such joins as not judged. The pixels can't
-tell a thin line from a sound cut at a very thin gutter, so those cuts are flagged too. A line isn't
-reported if one just like it is drawn nearby, as on ruled paper.
-
-Screentone, grain and very sparse line art can hide a break or a small shift, and a correct cut along
-a drawn edge can look like a break. In pixel art that's enlarged 8 times, that can be every cut.
-Two patches of the same screentone can, rarely, pass for
-neighbors, and so can two lone strokes in the same columns. NOTES.md has the exact rules.
-
-Before an order is suggested, it's weighed against the counting order of the slices' names, since
-`seams *.txt` lists them as 1, 10, 11, 2, 3. If the names' order differs from both that order and
-the upload, and fits about as well or better, there are no moves and no likely order. The report
-lists every better fit, and ends with the names' order. If the names don't block the order, the upload
-read backwards is weighed in the same way, since an episode may be numbered from the bottom up.
-
-Where neither the artwork nor the names tell, whole panels can still come out in the wrong order, and a
-second check will pass them. That's rare for one stray slice, but not for several that strayed together,
-so look over a suggested order. If two or three stray together, about 1 in 10 or 1 in 5 such episodes of
-generated line art gets a wrong order.
+To check your own episode, first convert its PNG or JPEG slices to PGM. A slice is a PGM picture (P2 or
+P5), or text with one row of gray values from 0 to 255 on each line. If you name a folder, its .pgm and
+.txt files are taken in counting order, so 2 comes before 10.
 
 ## Repairing an episode
 
-    tmp/seams --repair out example
+This command reorders and trims the example's slices, and writes them to the folder out. It never
+changes the originals, and never replaces a file, so move the new slices away before you run it again.
 
-This reorders and trims the slices, and writes them to the folder out. It lists the cuts, so that
-you can make them in the color originals too. Then it prints what `seams out` would, and exits with
-that check's code.
+    tmp/seams --repair out example
 
 ```
 Repaired into out, in the likely order, with 3 rows trimmed
@@ -127,12 +86,91 @@ Repaired into out, in the likely order, with 3 rows trimmed
 6 slices, 48 px tall. No suspect joins.
 ```
 
-The ranges are the rows that are kept, counted from 0 within each source slice.
+The repair lists its cuts, so that you can make them in the color originals too. The ranges are the rows
+that are kept, counted from 0 within each source slice. Then it prints what `seams out` would, and exits
+with that check's code.
 
-**A likely order can be wrong, so look over the list.** The check that follows can't tell if whole
-panels are in the wrong order. `--keep-order` always uses the given order, which is also used if
-there's no likely one. Without it, a repair is refused if the check lists better fits that don't
-settle an order.
+**A likely order can be wrong, and so can a cut, so look over the list.** The check that follows can't
+tell if whole panels are in the wrong order. [Limits](#limits) says what to look for. To trim the slices
+but leave them in the order that you gave, add `--keep-order`:
+
+    tmp/seams --repair tmp/kept --keep-order example
+
+## What's proved and what's tested
+
+Some rules are proved, which means that the compiler has shown that they hold for every input. For
+instance, an overlap's count is exact, a join is reported where it really is, and an order is suggested
+only if its joins score higher than the upload's. Other rules are only tested, on generated pictures.
+
+The proofs are about the slices as they were read, and the faults as they were found. It's only tested
+that the command passes on your options, reads every slice that you name in your order, and finds the
+real faults and no others. [The guarantees in full](#the-guarantees-in-full) lists both kinds.
+
+To run the proofs and the tests, use `stet prove --thorough` and then `stet test --thorough --scripts`.
+A module's own tests are beside it in src. The tests of the whole command are in src/command, and the
+scripts in test run the built program.
+
+## How a check works
+
+The rest of this page is the fine print. NOTES.md has the exact thresholds and the rarer cases.
+
+### Findings
+
+| Finding | Meaning |
+|-|-|
+| break | The change across the join is more than twice the ordinary row-to-row change nearby. |
+| overlap | The same rows end one slice and begin the next. |
+| shift | The artwork continues, but to one side. |
+| hairline | A line of up to 4 px cuts across a picture that goes on behind it. |
+| thin line | From 1 to 4 blank rows touch the join, and without them it would be a break. |
+| width | The two slices have different widths. |
+| repeated slice | Two slices, anywhere in the episode, have the same pixels. |
+
+Each row of a hairline is blank, or else stands out in at least half of its columns. A column stands out
+if it differs by more than 8 gray levels from both the row above the line and the row below it. Any other
+line is artwork, such as a mouth. Its join is judged with those rows in, so it may be a break. A line is
+neither a hairline nor a thin line if one just like it is drawn nearby, as on ruled paper.
+
+A line across a bare frame can match the panel's border, and then the rows between them match too. So
+where the identical rows are only a line at the cut and other rows that are all blank or all identical,
+and that line would otherwise be a hairline with no overlap behind it, it's a hairline alone.
+
+A join that touches blank space says nothing about the order, even if it has a thin line. Artwork that
+stops dead there isn't suspect, since a panel may end at a cut. So a strip that's missing there is only
+found behind a thin line, and the report names the other such joins as not judged.
+
+### Order
+
+Before an order is suggested, it's weighed against the counting order of the slices' names, since
+`seams *.txt` lists them as 1, 10, 11, 2, 3. If the names' order differs from both that order and
+the upload, and fits about as well or better, there are no moves and no likely order. The report
+lists every better fit, and ends with the names' order. If the names don't block the order, the upload
+read backwards is weighed in the same way, since an episode may be numbered from the bottom up.
+
+Counting order compares names without all their final .pgm, .txt, .png, .jpg and .jpeg endings, in any
+case. So a name comes before a longer one that begins with it, as 2.txt does before 2.5.txt.
+
+### Files that are refused
+
+A folder with an unconverted slice is refused, and the first one in counting order is named. That's a
+visible .png, .jpg or .jpeg file whose name no slice in the folder has, though some slice's name
+differs from it only in the values of its numbers. Names are compared without their case, leading
+zeros or any of those five endings, so P02.png.pgm is p2. Covers, and originals beside their
+conversions, are passed over. Slices that are named one by one are checked whatever lies beside them.
+
+A file that was cut short is refused, as far as it can show that. In a PGM picture, any lost pixel
+shows. A P2 or text file is also refused if it stops right at a number that could have had another
+digit, such as 25, so end each file with a line break. But text doesn't state its size. If it's cut
+at a row's end, between the numbers of its first row, or after the first 0 of a zero-padded number
+that's in the first row or ends a row, it passes for a smaller slice. Use PGM where that matters.
+
+## How a repair works
+
+### Order and cuts
+
+A repair uses the likely order, or the given one if there's no likely one or you add `--keep-order`.
+Without that option, it's refused if the check lists any better fit that doesn't settle an order, even
+when another part of the episode has a likely order.
 
 Each join of that order is judged once, between its two whole slices. Any hairline is removed, and so
 is the lower slice's copy of any overlap. But an overlap may be meant, and is kept, if its first and
@@ -143,6 +181,8 @@ or the row just below the second copy is identical to its first.
 A slice with no rows left is left out. Breaks, shifts, thin lines, widths and repeated slices that
 aren't neighbors all stay. The files are P5 pictures, with a maximum of 255 if that holds their grays
 exactly, and otherwise 65535.
+
+### The folder
 
 The folder needn't be new or empty, and may be above the slices, as in `seams --repair ep12 ep12/raw`.
 If it's missing it's made, but the folder above it has to exist. The check that follows takes in every
@@ -159,36 +199,69 @@ it. If that name is taken, it's unfinished-2.pgm, and so on. If a write fails, t
 it wrote, as far as it can, and exits with 2. If it's stopped partway, remove the numbered slices
 that it wrote and its draft, unfinished.part, and then that empty file, before you try again.
 
-### What the pixels can't settle
+## Limits
 
-A repair can still get these wrong, and the check that follows may pass them. So look over its list.
+### Faults that a check can miss
 
-- **A wide drawn line at a cut** is removed as a hairline if it's up to 4 px thick, and is blank or
-  stands out in half of the columns. A panel's border or a horizon can go that way. A real hairline
-  that's narrower, and isn't blank, is kept as artwork.
-- **A hairline can still pass for an overlap** with a border that looks just like it. That happens if
-  the border is a line drawn within 32 rows, if the hairline lies in blank space and isn't blank itself,
-  or if it crosses a bare frame whose rows average within a gray level of it. The repair then keeps the
-  upper line, and removes the rows from there through the lower one.
-- **Artwork that's drawn just twice**, with the cut between the two, loses one copy unless that overlap
-  may be meant. So does a patterned gutter of exactly two runs.
-- **A real overlap is kept if its repeat happens to go on**, as when it begins and ends in the same bare
+- Screentone, grain and very sparse line art can hide a break or a small shift.
+- Borders that add up to 5 px or more at a join pass as blank space, so that join isn't judged.
+- The specks that JPEG leaves can hide a white line.
+- A real hairline that isn't blank, and stands out in under half of the columns, is taken for artwork.
+- An episode that's numbered backwards passes if all its cuts are in gutters.
+
+### Findings that can be wrong
+
+- A sound cut along a drawn edge can look like a break. In pixel art that's enlarged 8 times, that can be
+  every cut.
+- A sound cut can be a break if a flat panel ends within 7 rows of it.
+- A sound cut at a very thin gutter is reported as a thin line, since the pixels can't tell them apart.
+- On shaded paint, a shift's size can be off by up to 3 px.
+
+### Orders that can be wrong
+
+- Where neither the artwork nor the names tell, whole panels can come out in the wrong order, and a
+  second check will pass them. That's rare for one stray slice. If two or three stray together, about 1
+  in 10 or 1 in 5 such episodes of generated line art gets a wrong order.
+- A patterned gutter can make a sound episode's first slice seem to fit after its last. That can get the
+  episode a likely order, which a repair then follows.
+- Two patches of the same screentone can, rarely, pass for neighbors. So can two lone strokes in the
+  same columns.
+- An episode that's numbered backwards, and also has a stray slice, can get a wrong order.
+- If two neighbors are swapped in a longer episode whose other cuts are all in gutters, the upload read
+  backwards fits as well, so the order isn't settled.
+- Slices that are cut in gutters are ordered only by their names. A dot in a name isn't a decimal point,
+  so 2.5 comes before 2.25.
+
+### Cuts that can be wrong
+
+The check that follows a repair may pass these too.
+
+- A wide drawn line at a cut is removed as a hairline if it's up to 4 px thick, and is blank or stands
+  out in half of the columns. A panel's border or a horizon can go that way.
+- A hairline can pass for an overlap with a border that looks just like it. That happens if the border
+  is a line drawn within 32 rows, if the hairline lies in blank space and isn't blank itself, or if it
+  crosses a bare frame whose rows average within a gray level of it. The repair then keeps the upper
+  line, and removes the rows from there through the lower one.
+- Artwork that's drawn just twice, with the cut between the two, loses one copy unless that overlap may
+  be meant. That happens to a panel that's drawn twice and cut at its bottom border, and to a patterned
+  gutter of exactly two runs.
+- A real overlap is kept if its repeat happens to go on, as when it begins and ends in the same bare
   frame. It's still reported, so trim it by hand.
-- **An episode that's numbered backwards** passes if all its cuts are in gutters. If it also has a stray
-  slice, it can still get a wrong order. And if two neighbors are swapped in a longer episode whose
-  other cuts are all in gutters, the upload read backwards fits as well, so the order isn't settled.
-- **Names are all that orders slices that are cut in gutters.** A dot in a name isn't a decimal point, so
-  2.5 comes before 2.25.
 
-## What's proved and what's tested
+### Files and folders
 
-The proofs are about the slices as they were read, and the faults as they were found. It's only tested
-that the command passes on your options, reads every slice that you name in your order, and finds the
-real faults and no others.
+- A slice in another format, such as 3.webp, is passed over in silence in a folder. Only PNG and JPEG
+  names count as unconverted.
+- A report that's saved among the slices as a .txt file is taken for a slice, so
+  `seams ep > ep/report.txt` exits with 2. Save it somewhere else.
+- `--repair ep ep` leaves every slice there twice, once as it was and once repaired.
+- `--repair c/.` is refused, because of its final `/.`. Write `--repair c` instead.
+
+## The guarantees in full
 
 Each join gets a score from 0 to 100 for how well the artwork goes on across it. An order's score is
-the sum for its joins, and "clearly" means by 15 or more. How well a score reflects the artwork is only
-tested.
+the sum for its joins, and "clearly" means by 15 or more. Anything closer "fits about as well". How well
+a score reflects the artwork is only tested.
 
 ### Proved of a check
 
