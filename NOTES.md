@@ -1,7 +1,8 @@
 # Notes
 
 ## Open questions
-There are none.
+- **Should a doubled slash in a folder's name be shown alike everywhere?** It's left as it was. With
+  `a//ep`, a report and a repair's list keep both slashes, but "already exists" shows one.
 
 ## Rules that must always hold
 1. Blank space between panels is never evidence for or against an order.
