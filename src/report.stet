@@ -109,8 +109,8 @@ fn suspect_join(names: [Text], findings: Findings, at: Size) -> List<Text> {
   claim if findings.joins[at].thin_line is some(thin_line) {
     any line in result {
       line.bytes
-        == "  thin line: {thin_line.rows()} px at ".bytes
-          + rows_from(y - thin_line.above, thin_line.rows())
+        == "  thin line: {thin_line.above + thin_line.below} px at ".bytes
+          + rows_from(y - thin_line.above, thin_line.above + thin_line.below)
           + ", between different pictures, so a strip may be missing".bytes
     }
   }

@@ -19,7 +19,9 @@ pub spec fn is_whole_band(upper: [Row], lower: [Row], line: Band) -> Bool {
 // A thin line has no part in a join's score, so `examine` doesn't look for one.
 pub fn find_thin_line(upper: [Row], lower: [Row]) -> Band? {
   // It's the whole blank band, and there's a break behind it.
-  claim if result is some(line) { 1 <= line.rows() <= 4 and is_whole_band(upper, lower, line) }
+  claim if result is some(line) {
+    1 <= line.above + line.below <= 4 and is_whole_band(upper, lower, line)
+  }
 
   claim if result is some(line) {
     examine(upper[..upper.size - line.above], lower[line.below..]).fit is :broken(_)
@@ -27,7 +29,7 @@ pub fn find_thin_line(upper: [Row], lower: [Row]) -> Band? {
 
   // Such a band is always found, unless each of its rows has a twin nearby.
   claim every line: Band {
-    if 1 <= line.rows() <= 4 and is_whole_band(upper, lower, line) {
+    if 1 <= line.above + line.below <= 4 and is_whole_band(upper, lower, line) {
       (over, under) = (upper[..upper.size - line.above], lower[line.below..])
       result == line
         or examine(over, under).fit is not :broken(_)
