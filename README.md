@@ -96,15 +96,23 @@ but leave them in the order that you gave, add `--keep-order`:
 
     tmp/seams --repair tmp/kept --keep-order example
 
+Slices 3 and 4 then stay swapped, so the check that follows reports their breaks, and exits with 1.
+
 ## What's proved and what's tested
 
-Some rules are proved, which means that the compiler has shown that they hold for every input. For
-instance, an overlap's count is exact, a join is reported where it really is, and an order is suggested
-only if its joins score higher than the upload's. Other rules are only tested, on generated pictures.
+Some rules are proved, which means that the compiler has shown that they hold for every input. An
+overlap's count is exact, and a join is reported where it really is. A repair removes only rows that it
+took for a hairline or for an overlap's second copy, and saving a slice can't replace a file.
+
+Some rules are checked on every run, by code that's proved. An order is suggested only if it has each
+slice once, improves the joins, and leaves no moved slice with another position that fits about as well.
+
+The rest is only tested, on generated pictures. That includes whether a suggested order is the true one,
+and whether what a repair took for a fault was really artwork.
 
 The proofs are about the slices as they were read, and the faults as they were found. It's only tested
 that the command passes on your options, reads every slice that you name in your order, and finds the
-real faults and no others. [The guarantees in full](#the-guarantees-in-full) lists both kinds.
+real faults and no others. [The guarantees in full](#the-guarantees-in-full) has each rule.
 
 To run the proofs and the tests, use `stet prove --thorough` and then `stet test --thorough --scripts`.
 A module's own tests are beside it in src. The tests of the whole command are in src/command, and the
